@@ -1,0 +1,25 @@
+// The admin adds developers, and hands out their tokens.
+import json { Json }
+import server/auth
+import server/db { Tx }
+import server/http { Staff }
+import server/row
+import server/verbs { Verbs }
+import ./access
+
+pub fn add_routes(edit router: http.Router<Text>) {
+  // A token is never stored, so a retry can't be sent the same one.
+  router.change("POST /developers", add_developer, key: :ignored)
+}
+
+type Name = Text where 1 <= it.char_count() <= 100
+data NewDeveloper is Json { name: Name }
+
+fn add_developer(admin: Staff<Text>, edit tx: Tx, new: NewDeveloper) -> http.Response {
+  token = auth.new_token()
+  id = row.required(tx.execute_one<Int>("""
+    insert into {access.developers(admin)} (name, token_hash) values ({new.name}, {token.hash})
+    returning id
+    """))
+  http.json(201, json.object().put("id", id).finish()).with_token("token", token)
+}

@@ -1,0 +1,34 @@
+// These tests run the real server beside an empty database, on a simulated network and clock.
+import json
+import keys { FakeKeys }
+import server/db { Schema }
+import server/scenarios { TestClient, anonymous, as_user }
+import server/test_db
+
+with scenarios
+
+const admin_token: Str = "the admin's token for tests"
+
+// The test database accepts any client, so its password is empty.
+with Keys, KeyChecks =
+  FakeKeys.with_keys([("DATABASE_URL", "".bytes), ("ADMIN_TOKEN", admin_token.bytes)])
+
+fn with_server(scene: fn()) { test_db.run(main, database.Migrations.steps, scene) }
+
+fn with_token(name: Str, token: Str) -> TestClient {
+  as_user(name).with_header("authorization", "Bearer {token}")
+}
+
+fn admin() -> TestClient { with_token("admin", admin_token) }
+
+fn add_developer(name: Str) -> TestClient {
+  added = admin().post("/developers", json.object().put("name", name).finish())
+  with_token(name, added.text_at("token"))
+}
+
+test "only the admin adds developers" {
+  with_server(() => {
+    expect anonymous().post("/developers", `{"name":"bo"}`).status() == 401
+    expect add_developer("ann").post("/developers", `{"name":"bo"}`).status() == 403
+  })
+}
