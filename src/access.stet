@@ -4,7 +4,8 @@
 import keys
 import sql { Row }
 import server/auth
-import server/http { Staff }
+import server/http { SignedIn, Staff }
+import server/row_ids
 import server/tables
 
 // In order of rank, since the library knows a role by its number.
@@ -40,4 +41,35 @@ Developers is tables.OfMember {
 
 pub fn developers(admin: Staff<Text>) -> sql.Writable<Developers, sql.Everyone> {
   Developers.whole().for_staff(admin)
+}
+
+// ## Orders
+// An order is one developer's, and so is every row under it.
+
+pub type Orders {}
+
+Orders is tables.OfMember {
+  name = "orders"
+  member_column = "developer_id"
+}
+
+pub Orders is row_ids.Table {
+  Key = Int
+  fn column() -> row_ids.Column { Orders.whole().ids_in("id") }
+}
+
+pub fn orders(developer: SignedIn<Text>) -> sql.Writable<Orders> {
+  Orders.writable(developer.owner())
+}
+
+pub type Lines {}
+
+Lines is tables.OfParent {
+  Parent = Orders
+  name = "line"
+  parent_column = "order_id"
+}
+
+pub fn lines(developer: SignedIn<Text>) -> sql.Writable<Lines, sql.Children> {
+  Lines.under(orders(developer).as_parents()).writable()
 }

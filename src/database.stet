@@ -21,5 +21,22 @@ pub Migrations is db.Schema {
         insert into developer (name) values ('admin')
         """,
     ),
+    db.step(
+      "create_orders",
+      """
+        create table orders (
+          id bigserial primary key,
+          developer_id bigint not null references developer,
+          clock timestamptz not null);
+        create index orders_by_developer on orders (developer_id, id);
+        create table line (
+          order_id bigint not null references orders,
+          number bigint not null,
+          sku text not null,
+          unit_price bigint not null check (unit_price >= 0),
+          quantity bigint not null check (quantity > 0),
+          primary key (order_id, number))
+        """,
+    ),
   ]
 }
