@@ -73,3 +73,15 @@ Lines is tables.OfParent {
 pub fn lines(developer: SignedIn<Text>) -> sql.Writable<Lines, sql.Children> {
   Lines.under(orders(developer).as_parents()).writable()
 }
+
+pub type Methods {}
+
+Methods is tables.OfParent {
+  Parent = Orders
+  name = "method"
+  parent_column = "order_id"
+}
+
+pub fn methods(developer: SignedIn<Text>) -> sql.Writable<Methods, sql.Children> {
+  Methods.under(orders(developer).as_parents()).writable()
+}

@@ -1,5 +1,6 @@
 // The tables. Every statement in the program is checked against them.
 import server/db
+import server/db_rules
 import server/idempotency_sql
 
 pub type Migrations {}
@@ -38,5 +39,19 @@ pub Migrations is db.Schema {
           primary key (order_id, number))
         """,
     ),
+    db.step(
+      "create_method",
+      """
+        create table method (
+          order_id bigint not null references orders,
+          number bigint not null,
+          kind text not null check (kind in ('hold', 'single_capture_hold', 'gift_card')),
+          label text not null,
+          amount bigint not null check (amount > 0),
+          expires_at timestamptz check (expires_at is not null or kind = 'gift_card'),
+          primary key (order_id, number))
+        """,
+    ),
+    db_rules.on_update("clock_never_goes_back", "orders", "new.clock >= old.clock"),
   ]
 }

@@ -5,7 +5,7 @@ import server/db { Tx }
 import server/http { SignedIn }
 import server/row
 import ./access
-import ./order { Line, Order }
+import ./order { Line, Method, Order }
 
 data Header is Row { id: Int, clock: Moment }
 
@@ -18,7 +18,19 @@ pub fn load(edit tx: Tx, developer: SignedIn<Text>, id: Int) -> Order {
     lines: tx.all<Line>(
       "select * from {access.lines(developer)} where order_id = {id} order by number"
     ),
+    methods: tx.all<Method>(
+      "select * from {access.methods(developer)} where order_id = {id} order by number"
+    ),
   }
+}
+
+// Every write to an order needs one of these, so they take turns, and what a handler has checked
+// is still true when it commits.
+pub check Locked { pub readonly order: Order, developer: read SignedIn<Text> }
+
+pub fn lock(edit tx: Tx, developer: SignedIn<Text>, id: Int) -> Locked {
+  _ = error.found(tx.find_for_update<Header>(access.orders(developer), id))
+  Locked { order: load(edit tx, developer, id), developer }
 }
 
 // The order's clock starts at the real time, to the second.
@@ -29,4 +41,12 @@ pub fn add_order(edit tx: Tx, developer: SignedIn<Text>, lines: [Line]) -> Order
     """))
   _ = tx.insert_all(access.lines(developer).under_parent(header.id), lines)
   Order { id: header.id, now: header.clock, lines }
+}
+
+pub fn Locked.set_clock(self, edit tx: Tx, now: Moment) {
+  tx.must_change("update {access.orders(@developer)} set clock = {now} where id = {@order.id}")
+}
+
+pub fn Locked.add_method(self, edit tx: Tx, method: Method) {
+  tx.insert(access.methods(@developer).under_parent(@order.id), method)
 }

@@ -3,7 +3,7 @@ import json
 import keys { FakeKeys }
 import server/access_test { Customer }
 import server/db { Schema }
-import server/scenarios { Reply, TestClient, anonymous, as_user }
+import server/scenarios { Reply, TestClient, anonymous, as_user, wait }
 import server/test_db
 
 with scenarios
@@ -46,6 +46,25 @@ fn new_order(client: TestClient, lines: [(Int, Int)]) -> Rehearsal {
 
 fn Rehearsal.get(self) -> Reply { @client.get(@path) }
 
+fn Rehearsal.post(self, part: Str, body: Str) -> Reply { @client.post("{@path}/{part}", body) }
+
+fn Rehearsal.advance(self, seconds: Int) -> Reply {
+  @post("clock", json.object().put("advance_seconds", seconds).finish())
+}
+
+fn Rehearsal.hold(self, amount: Int, seconds: Int = 1000, is_single: Bool = false) -> Reply {
+  body = json.object()
+    .put("card", "{@client.name}'s visa")
+    .put("amount", amount)
+    .put("expires_in_seconds", seconds)
+    .put("single_capture", is_single)
+  @post("holds", body.finish())
+}
+
+fn Rehearsal.gift_card(self, amount: Int, code: Str = "gift") -> Reply {
+  @post("gift-cards", json.object().put("code", code).put("amount", amount).finish())
+}
+
 test "only the admin adds developers" {
   with_server(() => {
     expect anonymous().post("/developers", `{"name":"bo"}`).status() == 401
@@ -81,6 +100,56 @@ test "an order needs lines, with prices and quantities in range" {
     }
 
     expect admin().get("/orders").int_at("items.size") == 0
+  })
+}
+
+test "a hold expires on the second, by its own order's clock and no other" {
+  with_server(() => {
+    (order, other) = (new_order(admin(), [(100, 1)]), new_order(admin(), [(100, 1)]))
+    expect order.hold(100, 60).int_at("method") == 1 and other.hold(100, 60).status() == 201
+    expect order.gift_card(50).json_at("expires_at") == "null"
+    wait(5m)
+    expect order.advance(59).text_at("methods.0.status") == "open"
+    expect order.advance(1).text_at("methods.0.status") == "expired"
+    expect order.get().text_at("methods.1.status") == "open"
+    expect other.get().text_at("methods.0.status") == "open"
+  })
+}
+
+test "a hold lasts a week unless it's told otherwise, and a gift card may expire too" {
+  with_server(() => {
+    order = new_order(admin(), [(100, 1)])
+    expect order.post("holds", `{"card":"visa","amount":100}`).text_at("kind") == "hold"
+    _ = order.post("gift-cards", `{"code":"g","amount":5,"expires_in_seconds":604799}`)
+    nearly = order.advance(604_799)
+    expect nearly.text_at("methods.0.status") == "open"
+    expect nearly.text_at("methods.1.status") == "expired"
+    expect order.advance(1).text_at("methods.0.status") == "expired"
+  })
+}
+
+test "the clock only goes forward, and not past the year 9999" {
+  with_server(() => {
+    order = new_order(admin(), [(100, 1)])
+    start = order.get().text_at("now")
+    for seconds in [0, -1, 252_000_000_000, Int.max_value()] {
+      expect order.advance(seconds).status() == 400 and order.hold(1, seconds).status() == 400
+    }
+
+    expect order.get().text_at("now") == start
+    expect order.advance(251_500_000_000).text_at("now").starts_with("9996-")
+    expect order.get().text_at("now").starts_with("9996-")
+  })
+}
+
+test "an order refuses an empty hold, a gift card that it already has, and a 101st method" {
+  with_server(() => {
+    order = new_order(admin(), [(100, 1)])
+    expect order.hold(0).status() == 400 and order.gift_card(-1).status() == 400
+    expect order.gift_card(5).status() == 201
+    expect order.gift_card(5).text_at("code") == "duplicate_gift_card"
+    for _ in 0..99 { expect order.hold(1).status() == 201 }
+    expect order.hold(1).text_at("code") == "too_many_methods"
   })
 }
 

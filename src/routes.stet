@@ -1,4 +1,5 @@
 // The routes for orders.
+import error
 import json { Json }
 import sql { Row }
 import server/db { Page, Tx }
@@ -6,9 +7,9 @@ import server/http { Created, SignedIn }
 import server/owned
 import server/verbs { Verbs }
 import ./access
-import ./ledger
-import ./order { Line, Price, Quantity, max_lines }
-import ./views { OrderView }
+import ./ledger { Locked }
+import ./order { Amount, Kind, Line, Method, Order, Price, Quantity, max_lines, max_methods }
+import ./views { MethodView, OrderView }
 
 // A `change` is one transaction. If it's sent again with the same idempotency-key header, it gets
 // the first reply.
@@ -16,7 +17,12 @@ pub fn add_routes(edit router: http.Router<Text>) {
   router.change("POST /orders", add_order)
   router.read("GET /orders", list_orders)
   router.query("GET /orders/:id", show_order)
+  router.change("POST /orders/:id/clock", advance_clock)
+  router.change("POST /orders/:id/holds", add_hold)
+  router.change("POST /orders/:id/gift-cards", add_gift_card)
 }
+
+// ## Orders
 
 type Label = Text where 1 <= it.char_count() <= 100
 
@@ -47,4 +53,83 @@ fn list_orders(developer: SignedIn<Text>, paging: owned.Wanted<100>) -> Page<Lis
 
 fn show_order(developer: SignedIn<Text>, edit tx: Tx, id: Int) -> OrderView {
   views.of_order(ledger.load(edit tx, developer, id))
+}
+
+// ## The clock
+
+type Seconds = Int where it >= 1
+
+// The end of the year 9999, after which a time can't be written in JSON.
+const last_moment = Moment.from_seconds(253_402_300_799)
+
+fn later(now: Moment, seconds: Seconds) -> Moment {
+  if seconds > (last_moment - now).seconds() {
+    fail error.bad_request("That's after the year 9999.", code: "too_far_ahead")
+  }
+
+  now + Duration.from_seconds(seconds)
+}
+
+data Advance is Json { advance_seconds: Seconds }
+
+fn advance_clock(developer: SignedIn<Text>, edit tx: Tx, id: Int, by: Advance) -> OrderView {
+  locked = ledger.lock(edit tx, developer, id)
+  now = later(locked.order.now, by.advance_seconds)
+  locked.set_clock(edit tx, now)
+  views.of_order(Order { ..copy locked.order, now })
+}
+
+// ## Holds and gift cards
+
+data NewHold is Json {
+  card: Label,
+  amount: Amount,
+  expires_in_seconds: Seconds = 7 * 24 * 60 * 60,
+  single_capture: Bool = false,
+}
+
+fn add_hold(developer: SignedIn<Text>, edit tx: Tx, id: Int, new: NewHold) -> Created<MethodView> {
+  locked = ledger.lock(edit tx, developer, id)
+  kind: Kind = if new.single_capture { :single_capture_hold } else { :hold }
+  Created(add_method(edit tx, locked, kind, new.card, new.amount, new.expires_in_seconds))
+}
+
+data NewGiftCard is Json { code: Label, amount: Amount, expires_in_seconds: Seconds? = none }
+
+fn add_gift_card(
+  developer: SignedIn<Text>,
+  edit tx: Tx,
+  id: Int,
+  new: NewGiftCard,
+) -> Created<MethodView> {
+  locked = ledger.lock(edit tx, developer, id)
+
+  // Otherwise its balance could be spent twice.
+  if locked.order.methods.any(method => method.kind == :gift_card and method.label == new.code) {
+    fail error.conflict("The order already has that gift card.", code: "duplicate_gift_card")
+  }
+
+  Created(add_method(edit tx, locked, :gift_card, new.code, new.amount, new.expires_in_seconds))
+}
+
+fn add_method(
+  edit tx: Tx,
+  locked: Locked,
+  kind: Kind,
+  label: Str,
+  amount: Amount,
+  lifetime: Seconds?,
+) -> MethodView {
+  order = locked.order
+  if order.methods.size >= max_methods {
+    fail error.conflict(
+      "An order can have {max_methods} holds and gift cards.",
+      code: "too_many_methods",
+    )
+  }
+
+  expires_at = lifetime.map(seconds => later(order.now, seconds))
+  method = Method { number: order.methods.size + 1, kind, label, amount, expires_at }
+  locked.add_method(edit tx, method)
+  views.of_method(order, method)
 }
