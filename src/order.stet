@@ -22,11 +22,81 @@ pub Kind is Row
 pub data Method { number: Int, kind: Kind, label: Text, amount: Amount, expires_at: Moment? }
 pub Method is Row
 
-// `now` is the order's own clock. Lines and methods are each numbered from 1.
-pub data Order { id: Int, now: Moment, lines: List<Line>, methods: List<Method> = [] }
+// How many of one line's units left in one shipment.
+pub data Shipped { shipment: Int, line: Int, quantity: Quantity, at: Moment }
+
+// One step of the funding trail: money that moved between a method and a line, in the shipment or
+// refund whose number is `event`.
+pub data Entry { event: Int, line: Int, method: Int, amount: Amount, at: Moment }
+
+// `now` is the order's own clock. Lines, methods and shipments are each numbered from 1. No balance
+// is kept: each is worked out from the history, which is oldest first.
+pub data Order {
+  id: Int,
+  now: Moment,
+  lines: List<Line>,
+  methods: List<Method> = [],
+  shipped: List<Shipped> = [],
+  captures: List<Entry> = [],
+}
   where (every at, line in lines { line.number == at + 1 })
     and (every at, method in methods { method.number == at + 1 })
 
 pub fn Order.total(self) -> Int { @lines.sum(line => line.unit_price * line.quantity) }
 
 pub fn Method.has_expired(self, now: Moment) -> Bool { @expires_at is some(end) and now >= end }
+
+pub fn Order.shipment_count(self) -> Int { @shipped.last()?.shipment else 0 }
+
+pub fn Order.open_quantity(self, line: Line) -> Int {
+  claim result == line.quantity - units_shipped(@shipped, line.number)
+
+  line.quantity - @shipped.sum(row => if row.line == line.number { row.quantity } else { 0 })
+}
+
+pub fn method_total(entries: [Entry], method: Int) -> Int {
+  claim result == paid_by(entries, method)
+
+  entries.sum(entry => if entry.method == method { entry.amount } else { 0 })
+}
+
+// What a shipment could take from this method now.
+pub fn Order.available(self, method: Method) -> Int {
+  claim result == spendable(self, method)
+
+  if method.has_expired(@now) { return 0 }
+  captured = method_total(@captures, method.number)
+  match method.kind {
+    :hold | :gift_card => method.amount - captured
+    :single_capture_hold => if captured == 0 { method.amount } else { 0 }
+  }
+}
+
+// ## Terms for claims
+
+pub spec fn paid_by(entries: [Entry], method: Int) -> Int {
+  claim result >= 0
+  claim every entry in entries {
+    if entry.method == method { result > 0 }
+  }
+
+  entries.sum(entry => if entry.method == method { entry.amount } else { 0 })
+}
+
+pub spec fn paid_for(entries: [Entry], line: Int) -> Int {
+  entries.sum(entry => if entry.line == line { entry.amount } else { 0 })
+}
+
+pub spec fn units_shipped(shipped: [Shipped], line: Int) -> Int {
+  shipped.sum(row => if row.line == line { row.quantity } else { 0 })
+}
+
+pub spec fn spendable(order: Order, method: Method) -> Int {
+  is_in_date = method.expires_at is none or (method.expires_at is some(end) and order.now < end)
+  is_closed = method.kind == :single_capture_hold and paid_by(order.captures, method.number) > 0
+  if is_in_date and not is_closed {
+    method.amount - paid_by(order.captures, method.number)
+  } else {
+    0
+  }
+}

@@ -1,0 +1,189 @@
+// Funding a shipment in full, or refusing it.
+import ./choice
+import ./order {
+  Entry, Line, Order, Quantity, Shipped, paid_by, paid_for, spendable, units_shipped,
+}
+import ./purse { Bill, Purse, held_by }
+
+// Part of a request to ship. If several name one line, they add up.
+pub data Item { line: Int, quantity: Quantity }
+
+// The rows that a shipment adds to its order.
+pub data Shipment { number: Int, shipped: List<Shipped>, captures: List<Entry> }
+
+pub type Refusal = no_such_line(Int) | not_open(Int) | short
+
+spec fn units_asked(items: [Item], line: Int) -> Int {
+  claim result >= 0
+
+  items.sum(item => if item.line == line { item.quantity } else { 0 })
+}
+
+spec fn are_open(order: Order, items: [Item]) -> Bool {
+  (every item in items { 1 <= item.line <= order.lines.size }) and every line in order.lines {
+    units_shipped(order.shipped, line.number) + units_asked(items, line.number) <= line.quantity
+  }
+}
+
+spec fn is_affordable(order: Order, items: [Item]) -> Bool {
+  order.lines.sum(line => line.unit_price * units_asked(items, line.number))
+    <= order.methods.sum(method => spendable(order, method))
+}
+
+pub fn ship(order: Order, items: [Item]) -> Shipment {
+  claim succeeds == (are_open(order, items) and is_affordable(order, items))
+
+  // Each line ships what was asked, and is funded to the cent.
+  claim if succeeds {
+    every line in order.lines {
+      units_shipped(result.shipped, line.number) == units_asked(items, line.number)
+        and paid_for(result.captures, line.number)
+          == line.unit_price * units_asked(items, line.number)
+    }
+  }
+
+  // Nothing else is charged.
+  claim if succeeds {
+    every entry in result.captures {
+      entry.event == result.number
+        and entry.at == order.now
+        and 1 <= entry.line <= order.lines.size
+        and 1 <= entry.method <= order.methods.size
+    }
+  }
+
+  claim if succeeds {
+    every method in order.methods {
+      paid_by(result.captures, method.number) <= spendable(order, method)
+    }
+  }
+
+  // The harms, stated without `spendable`: a card is charged beyond its hold, after it has expired,
+  // or a second time when it allows only one capture.
+  claim if succeeds {
+    every method in order.methods {
+      if method.kind != :gift_card and paid_by(result.captures, method.number) > 0 {
+        paid_by(order.captures, method.number) + paid_by(result.captures, method.number)
+          <= method.amount
+      }
+    }
+  }
+
+  claim if succeeds {
+    every entry in result.captures {
+      if order.methods[entry.method - 1].expires_at is some(end) { entry.at < end }
+    }
+  }
+
+  claim if succeeds {
+    every entry in result.captures {
+      if order.methods[entry.method - 1].kind == :single_capture_hold {
+        every earlier in order.captures { earlier.method != entry.method }
+      }
+    }
+  }
+
+  check_open(order, items)
+  cost = order.lines.sum(line => line.unit_price * quantity_of(items, line))
+  purses = purses_of(order)
+  if cost > purses.sum(purse => purse.cents) { fail Refusal.short }
+  shipment = fund(order, items, choice.arrange(order, purses))
+  prove every entry in shipment.captures { held_by(purses, entry.method) > 0 }
+  shipment
+}
+
+fn quantity_of(items: [Item], line: Line) -> Int {
+  claim result == units_asked(items, line.number)
+
+  items.sum(item => if item.line == line.number { item.quantity } else { 0 })
+}
+
+fn check_open(order: Order, items: [Item]) {
+  claim succeeds == are_open(order, items)
+
+  for item in items {
+    if not (1 <= item.line <= order.lines.size) { fail Refusal.no_such_line(item.line) }
+  }
+
+  for line in order.lines {
+    if quantity_of(items, line) > order.open_quantity(line) { fail Refusal.not_open(line.number) }
+  }
+}
+
+fn purses_of(order: Order) -> List<Purse> {
+  claim result.sum(purse => purse.cents) == order.methods.sum(method => spendable(order, method))
+  claim every number: Int {
+    held_by(result, number)
+      == if 1 <= number <= order.methods.size {
+        spendable(order, order.methods[number - 1])
+      } else {
+        0
+      }
+  }
+
+  var purses = List<Purse>()
+  for at, method in order.methods {
+    invariant purses.sum(purse => purse.cents)
+      == order.methods[..at].sum(each => spendable(order, each))
+    invariant every number: Int {
+      held_by(purses, number)
+        == if 1 <= number <= at { spendable(order, order.methods[number - 1]) } else { 0 }
+    }
+
+    purses.push(Purse { method: method.number, cents: order.available(method) })
+  }
+
+  purses
+}
+
+// Pays for the lines in order.
+fn fund(order: Order, items: [Item], take purses: List<Purse>) -> Shipment {
+  proved require order.lines.sum(line => line.unit_price * units_asked(items, line.number))
+    <= purses.sum(purse => purse.cents)
+  claim every line in order.lines {
+    units_shipped(result.shipped, line.number) == units_asked(items, line.number)
+      and paid_for(result.captures, line.number)
+        == line.unit_price * units_asked(items, line.number)
+  }
+
+  claim every entry in result.captures {
+    entry.event == result.number and entry.at == order.now and 1 <= entry.line <= order.lines.size
+  }
+
+  claim every method: Int {
+    paid_by(result.captures, method) <= held_by(old purses, method)
+  }
+
+  number = order.shipment_count() + 1
+  var shipped = List<Shipped>(), captures = List<Entry>()
+  for at, line in order.lines {
+    invariant order.lines[at..].sum(each => each.unit_price * units_asked(items, each.number))
+      <= purses.sum(purse => purse.cents)
+    invariant every method: Int {
+      held_by(purses, method) + paid_by(captures, method) == held_by(old purses, method)
+    }
+
+    invariant every entry in captures {
+      entry.event == number and entry.at == order.now and 1 <= entry.line <= at
+    }
+
+    invariant every row in shipped { row.line <= at }
+    invariant every done in order.lines[..at] {
+      units_shipped(shipped, done.number) == units_asked(items, done.number)
+        and paid_for(captures, done.number) == done.unit_price * units_asked(items, done.number)
+    }
+
+    quantity = quantity_of(items, line)
+    if quantity == 0 { continue }
+    shipped.push(Shipped { shipment: number, line: line.number, quantity, at: order.now })
+    due = line.unit_price * quantity
+    captures.append(purse.pay(edit purses, Bill {
+      event: number,
+      line: line.number,
+      at: order.now,
+      due,
+    }))
+  }
+
+  Shipment { number, shipped, captures }
+}
