@@ -85,3 +85,27 @@ Methods is tables.OfParent {
 pub fn methods(developer: SignedIn<Text>) -> sql.Writable<Methods, sql.Children> {
   Methods.under(orders(developer).as_parents()).writable()
 }
+
+pub type ShippedUnits {}
+
+ShippedUnits is tables.OfParent {
+  Parent = Orders
+  name = "shipped"
+  parent_column = "order_id"
+}
+
+pub fn shipped(developer: SignedIn<Text>) -> sql.Writable<ShippedUnits, sql.Children> {
+  ShippedUnits.under(orders(developer).as_parents()).writable()
+}
+
+pub type Captures {}
+
+Captures is tables.OfParent {
+  Parent = Orders
+  name = "capture"
+  parent_column = "order_id"
+}
+
+pub fn captures(developer: SignedIn<Text>) -> sql.Writable<Captures, sql.Children> {
+  Captures.under(orders(developer).as_parents()).writable()
+}

@@ -53,5 +53,75 @@ pub Migrations is db.Schema {
         """,
     ),
     db_rules.on_update("clock_never_goes_back", "orders", "new.clock >= old.clock"),
+    db.step(
+      "create_shipped",
+      """
+        create table shipped (
+          order_id bigint not null references orders,
+          shipment bigint not null,
+          line bigint not null,
+          quantity bigint not null check (quantity > 0),
+          at timestamptz not null,
+          primary key (order_id, line, shipment),
+          foreign key (order_id, line) references line);
+        create table capture (
+          id bigserial primary key,
+          order_id bigint not null references orders,
+          event bigint not null,
+          line bigint not null,
+          method bigint not null,
+          amount bigint not null check (amount > 0),
+          at timestamptz not null,
+          unique (order_id, line, event, method),
+          foreign key (order_id, line, event) references shipped,
+          foreign key (order_id, method) references method);
+        create index capture_by_method on capture (order_id, method, event)
+        """,
+    ),
+
+    // The proofs end where the rows are saved, so the database checks the same rules again.
+    db_rules.always(
+      "ships_within_order",
+      "line",
+      """
+        quantity >= (select coalesce(sum(s.quantity), 0) from shipped s
+          where s.order_id = line.order_id and s.line = line.number)
+        """,
+    ),
+    db_rules.always(
+      "shipment_is_funded",
+      "shipped",
+      """
+        quantity * (select l.unit_price from line l
+          where l.order_id = shipped.order_id and l.number = shipped.line)
+        = (select coalesce(sum(c.amount), 0) from capture c
+          where c.order_id = shipped.order_id and c.line = shipped.line and c.event = shipped.shipment)
+        """,
+    ),
+    db_rules.always(
+      "captures_within_amount",
+      "method",
+      """
+        amount >= (select coalesce(sum(c.amount), 0) from capture c
+          where c.order_id = method.order_id and c.method = method.number)
+        """,
+    ),
+    db_rules.always(
+      "single_capture_is_single",
+      "method",
+      """
+        kind <> 'single_capture_hold' or 1 >= (select count(distinct c.event) from capture c
+          where c.order_id = method.order_id and c.method = method.number)
+        """,
+    ),
+    db_rules.on_insert(
+      "captured_before_expiry",
+      "capture",
+      """
+        new.at = (select o.clock from orders o where o.id = new.order_id)
+        and not exists (select 1 from method m
+          where m.order_id = new.order_id and m.number = new.method and m.expires_at <= new.at)
+        """,
+    ),
   ]
 }

@@ -5,7 +5,8 @@ import server/db { Tx }
 import server/http { SignedIn }
 import server/row
 import ./access
-import ./order { Line, Method, Order }
+import ./order { Entry, Line, Method, Order, Shipped }
+import ./shipping { Shipment }
 
 data Header is Row { id: Int, clock: Moment }
 
@@ -20,6 +21,12 @@ pub fn load(edit tx: Tx, developer: SignedIn<Text>, id: Int) -> Order {
     ),
     methods: tx.all<Method>(
       "select * from {access.methods(developer)} where order_id = {id} order by number"
+    ),
+    shipped: tx.all<Shipped>(
+      "select * from {access.shipped(developer)} where order_id = {id} order by shipment, line"
+    ),
+    captures: tx.all<Entry>(
+      "select * from {access.captures(developer)} where order_id = {id} order by id"
     ),
   }
 }
@@ -49,4 +56,9 @@ pub fn Locked.set_clock(self, edit tx: Tx, now: Moment) {
 
 pub fn Locked.add_method(self, edit tx: Tx, method: Method) {
   tx.insert(access.methods(@developer).under_parent(@order.id), method)
+}
+
+pub fn Locked.add_shipment(self, edit tx: Tx, shipment: Shipment) {
+  _ = tx.insert_all(access.shipped(@developer).under_parent(@order.id), shipment.shipped)
+  _ = tx.insert_all(access.captures(@developer).under_parent(@order.id), shipment.captures)
 }

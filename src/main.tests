@@ -1,6 +1,7 @@
 // These tests run the real server beside an empty database, on a simulated network and clock.
 import json
 import keys { FakeKeys }
+import tasks
 import server/access_test { Customer }
 import server/db { Schema }
 import server/scenarios { Reply, TestClient, anonymous, as_user, wait }
@@ -63,6 +64,18 @@ fn Rehearsal.hold(self, amount: Int, seconds: Int = 1000, is_single: Bool = fals
 
 fn Rehearsal.gift_card(self, amount: Int, code: Str = "gift") -> Reply {
   @post("gift-cards", json.object().put("code", code).put("amount", amount).finish())
+}
+
+// Each item is a line and a quantity.
+fn Rehearsal.ship(self, items: [(Int, Int)]) -> Reply {
+  sent = items.map(
+    ((line, quantity)) => json.object().put("line", line).put("quantity", quantity).finish()
+  )
+  @post("shipments", "\{\"items\":[{sent.join(",")}]}")
+}
+
+fn Rehearsal.with_key(self, key: Str) -> Rehearsal {
+  Rehearsal { client: @client.with_header("idempotency-key", key), path: @path }
 }
 
 test "only the admin adds developers" {
@@ -153,9 +166,81 @@ test "an order refuses an empty hold, a gift card that it already has, and a 101
   })
 }
 
+test "a shipment returns its captures and its trail, and the order keeps them" {
+  with_server(() => {
+    order = new_order(admin(), [(30, 2), (25, 2)])
+    _ = (order.gift_card(40), order.hold(50), order.hold(20, 60, is_single: true))
+    shipment = order.ship([(2, 1), (1, 2)])
+    expect shipment.status() == 201 and shipment.int_at("amount") == 85
+    expect shipment.json_at("captures.1") == `{"method":2,"amount":50,"released":0}`
+    expect shipment.json_at("lines.0.funding")
+      == `[{"method":3,"amount":20},{"method":2,"amount":40}]`
+    expect shipment.json_at("lines.1.funding")
+      == `[{"method":2,"amount":10},{"method":1,"amount":15}]`
+
+    now = order.advance(2000).text_at("now")
+    expect order.ship([(2, 1)]).int_at("shipment") == 2
+    shown = order.get()
+    expect shown.int_at("captured") == 110 and shown.int_at("lines.1.open_quantity") == 0
+    expect shown.json_at("lines.1.funding.2")
+      == "\{\"shipment\":2,\"method\":1,\"amount\":25,\"at\":\"{now}\"}"
+    expect shown.text_at("methods.1.status") == "spent"
+  })
+}
+
+test "a single capture releases the rest of its hold" {
+  with_server(() => {
+    order = new_order(admin(), [(30, 2)])
+    _ = order.hold(60, is_single: true)
+    expect order.ship([(1, 1)]).json_at("captures") == `[{"method":1,"amount":30,"released":30}]`
+    expect order.get().int_at("methods.0.released") == 30
+    expect order.ship([(1, 1)]).status() == 402
+  })
+}
+
+test "a refused shipment changes nothing" {
+  with_server(() => {
+    order = new_order(admin(), [(30, 2), (5, 1)])
+    _ = order.hold(64)
+    before = order.get().body
+    expect order.ship([(1, 2), (2, 1)]).text_at("code") == "insufficient_funds"
+    expect order.ship([(1, 1), (2, 2)]).text_at("code") == "not_open"
+    expect order.ship([(1, 1), (3, 1)]).text_at("code") == "no_such_line"
+    expect order.ship([]).status() == 400 and order.ship([(1, 0)]).status() == 400
+    expect order.get().body == before
+  })
+}
+
+test "shipments that race can't spend the same money, or ship the same goods" {
+  with_server(() => {
+    (poor, small) = (new_order(admin(), [(30, 9)]), new_order(admin(), [(30, 2)]))
+    _ = (poor.hold(70), small.hold(900))
+    expect tasks.map_index(4, _ => poor.ship([(1, 1)]).status()).sorted() == [201, 201, 402, 402]
+    expect tasks.map_index(4, _ => small.ship([(1, 1)]).status()).sorted() == [201, 201, 409, 409]
+    expect poor.get().int_at("captured") == 60 and small.get().int_at("captured") == 60
+  })
+}
+
+test "whatever fails, a shipment is saved whole or not at all, and a retry doesn't charge twice" {
+  set_time_limit(5m)
+  with_server(() => {
+    order = new_order(admin(), [(30, 4)])
+    _ = (order.hold(20), order.gift_card(100))
+    _ = simulate(() => order.with_key("k").ship([(1, 1)]))
+    shown = order.get()
+    expect [(0, 4), (30, 3)].has((shown.int_at("captured"), shown.int_at("lines.0.open_quantity")))
+    expect order.with_key("k").ship([(1, 1)]).int_at("shipment") == 1
+    expect order.get().int_at("captured") == 30
+  })
+}
+
 fn set_up_developer(name: Str) -> Customer {
   developer = add_developer(name)
-  for _ in 0..2 { _ = new_order(developer, [(100, 50)]) }
+  for _ in 0..2 {
+    order = new_order(developer, [(100, 50)])
+    _ = (order.hold(5000), order.ship([(1, 1)]))
+  }
+
   _ = developer.get("/orders?after={developer.get("/orders?limit=1").text_at("next")}")
   Customer { people: [developer] }
 }

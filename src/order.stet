@@ -4,6 +4,7 @@ import sql { Row }
 
 pub const max_lines = 100
 pub const max_methods = 100
+pub const max_shipments = 200
 
 // With these limits an order's total is under 2^53, so any client's JSON reader keeps it exact.
 pub type Price = Int where 0 <= it <= 100_000_000
@@ -24,10 +25,12 @@ pub Method is Row
 
 // How many of one line's units left in one shipment.
 pub data Shipped { shipment: Int, line: Int, quantity: Quantity, at: Moment }
+pub Shipped is Row
 
 // One step of the funding trail: money that moved between a method and a line, in the shipment or
 // refund whose number is `event`.
 pub data Entry { event: Int, line: Int, method: Int, amount: Amount, at: Moment }
+pub Entry is Row
 
 // `now` is the order's own clock. Lines, methods and shipments are each numbered from 1. No balance
 // is kept: each is worked out from the history, which is oldest first.
@@ -60,11 +63,21 @@ pub fn method_total(entries: [Entry], method: Int) -> Int {
   entries.sum(entry => if entry.method == method { entry.amount } else { 0 })
 }
 
+pub fn line_total(entries: [Entry], line: Int) -> Int {
+  claim result == paid_for(entries, line)
+
+  entries.sum(entry => if entry.line == line { entry.amount } else { 0 })
+}
+
 // What a shipment could take from this method now.
 pub fn Order.available(self, method: Method) -> Int {
   claim result == spendable(self, method)
 
-  if method.has_expired(@now) { return 0 }
+  if method.has_expired(@now) { 0 } else { @balance(method) }
+}
+
+// The same, if it hadn't expired.
+pub fn Order.balance(self, method: Method) -> Int {
   captured = method_total(@captures, method.number)
   match method.kind {
     :hold | :gift_card => method.amount - captured

@@ -8,8 +8,11 @@ import server/owned
 import server/verbs { Verbs }
 import ./access
 import ./ledger { Locked }
-import ./order { Amount, Kind, Line, Method, Order, Price, Quantity, max_lines, max_methods }
-import ./views { MethodView, OrderView }
+import ./order {
+  Amount, Kind, Line, Method, Order, Price, Quantity, max_lines, max_methods, max_shipments,
+}
+import ./shipping { Item }
+import ./views { MethodView, OrderView, ShipmentView }
 
 // A `change` is one transaction. If it's sent again with the same idempotency-key header, it gets
 // the first reply.
@@ -20,6 +23,7 @@ pub fn add_routes(edit router: http.Router<Text>) {
   router.change("POST /orders/:id/clock", advance_clock)
   router.change("POST /orders/:id/holds", add_hold)
   router.change("POST /orders/:id/gift-cards", add_gift_card)
+  router.change("POST /orders/:id/shipments", add_shipment)
 }
 
 // ## Orders
@@ -132,4 +136,34 @@ fn add_method(
   method = Method { number: order.methods.size + 1, kind, label, amount, expires_at }
   locked.add_method(edit tx, method)
   views.of_method(order, method)
+}
+
+// ## Shipments
+
+type Items = List<Item> where 1 <= it.size <= max_lines
+data NewShipment is Json { items: Items }
+
+fn add_shipment(
+  developer: SignedIn<Text>,
+  edit tx: Tx,
+  id: Int,
+  new: NewShipment,
+) -> Created<ShipmentView> {
+  locked = ledger.lock(edit tx, developer, id)
+  if locked.order.shipment_count() >= max_shipments {
+    fail error.conflict("An order can have {max_shipments} shipments.", code: "too_many_shipments")
+  }
+
+  shipment = shipping.ship(locked.order, new.items) catch refusal {
+    fail match refusal {
+      :no_such_line(line) =>
+        error.bad_request("The order has no line {line}.", code: "no_such_line")
+      :not_open(line) =>
+        error.conflict("Line {line} hasn't that many left to ship.", code: "not_open")
+      :short => error.new(402, "The shipment can't be fully funded.", code: "insufficient_funds")
+    }
+  }
+
+  locked.add_shipment(edit tx, shipment)
+  Created(views.of_shipment(locked.order, shipment))
 }

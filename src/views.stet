@@ -2,12 +2,16 @@
 import json { Json }
 import server/row_ids { Id }
 import ./access { Orders }
-import ./order { Kind, Line, Method, Order }
+import ./order { Entry, Kind, Line, Method, Order, line_total, method_total }
+import ./shipping { Shipment }
+
+// ## Orders
 
 pub data OrderView {
   id: Id<Orders>,
   now: Moment,
   total: Int,
+  captured: Int,
   lines: List<LineView>,
   methods: List<MethodView>,
 }
@@ -20,9 +24,48 @@ pub OrderView is row_ids.Searchable {
   skip methods
 }
 
-pub data LineView { line: Int, sku: Text, unit_price: Int, quantity: Int }
+pub fn of_order(order: Order) -> OrderView {
+  OrderView {
+    id: Id<Orders>(order.id),
+    now: order.now,
+    total: order.total(),
+    captured: total(order.captures),
+    lines: order.lines.map(line => of_line(order, line)),
+    methods: order.methods.map(method => of_method(order, method)),
+  }
+}
 
-pub type Status = open | expired
+fn total(entries: [Entry]) -> Int { entries.sum(entry => entry.amount) }
+
+pub data LineView {
+  line: Int,
+  sku: Text,
+  unit_price: Int,
+  quantity: Int,
+  open_quantity: Int,
+  captured: Int,
+  funding: List<Funding>,
+}
+
+pub data Funding { shipment: Int, method: Int, amount: Int, at: Moment }
+
+fn of_line(order: Order, line: Line) -> LineView {
+  LineView {
+    line: line.number,
+    sku: line.sku,
+    unit_price: line.unit_price,
+    quantity: line.quantity,
+    open_quantity: order.open_quantity(line),
+    captured: line_total(order.captures, line.number),
+    funding: order.captures.filter(entry => entry.line == line.number).map(entry => {
+      Funding { shipment: entry.event, method: entry.method, amount: entry.amount, at: entry.at }
+    }),
+  }
+}
+
+// ## Holds and gift cards
+
+pub type Status = open | spent | expired
 
 pub data MethodView {
   method: Int,
@@ -31,37 +74,77 @@ pub data MethodView {
   amount: Int,
   expires_at: Moment?,
   status: Status,
+  available: Int,
+  captured: Int,
+  released: Int,  // What expired, or was given up by a single capture.
 }
 
 pub MethodView is Json { writes_null = true }
 pub MethodView is row_ids.Searchable { skip label }  // A method is never deleted.
 
-pub fn of_order(order: Order) -> OrderView {
-  OrderView {
-    id: Id<Orders>(order.id),
-    now: order.now,
-    total: order.total(),
-    lines: order.lines.map(line => of_line(line)),
-    methods: order.methods.map(method => of_method(order, method)),
-  }
-}
-
-fn of_line(line: Line) -> LineView {
-  LineView {
-    line: line.number,
-    sku: line.sku,
-    unit_price: line.unit_price,
-    quantity: line.quantity,
-  }
-}
-
 pub fn of_method(order: Order, method: Method) -> MethodView {
+  available = order.available(method)
+  captured = method_total(order.captures, method.number)
   MethodView {
     method: method.number,
     kind: method.kind,
     label: method.label,
     amount: method.amount,
     expires_at: method.expires_at,
-    status: if method.has_expired(order.now) { :expired } else { :open },
+    status: if available > 0 {
+      :open
+    } else if order.balance(method) == 0 {
+      :spent
+    } else {
+      :expired
+    },
+    available,
+    captured,
+    released: method.amount - captured - available,
   }
+}
+
+// ## Shipments
+
+pub data ShipmentView is Json {
+  shipment: Int,
+  at: Moment,
+  amount: Int,
+  captures: List<Capture>,
+  lines: List<ShippedLine>,
+}
+
+// What one method was charged for the whole shipment.
+pub data Capture { method: Int, amount: Int, released: Int }
+pub data ShippedLine { line: Int, quantity: Int, amount: Int, funding: List<Share> }
+pub data Share { method: Int, amount: Int }
+
+// `order` is as it was before the shipment.
+pub fn of_shipment(order: Order, shipment: Shipment) -> ShipmentView {
+  ShipmentView {
+    shipment: shipment.number,
+    at: order.now,
+    amount: total(shipment.captures),
+    captures: order.methods.filter_map(method => of_capture(method, shipment)),
+    lines: shipment.shipped.map(row => {
+      entries = shipment.captures.filter(entry => entry.line == row.line)
+      ShippedLine {
+        line: row.line,
+        quantity: row.quantity,
+        amount: total(entries),
+        funding: shares(entries),
+      }
+    }),
+  }
+}
+
+fn of_capture(method: Method, shipment: Shipment) -> Capture? {
+  amount = method_total(shipment.captures, method.number)
+  if amount == 0 { return none }
+  released = if method.kind == :single_capture_hold { method.amount - amount } else { 0 }
+  Capture { method: method.number, amount, released }
+}
+
+fn shares(entries: [Entry]) -> List<Share> {
+  entries.map(entry => Share { method: entry.method, amount: entry.amount })
 }
