@@ -234,6 +234,45 @@ test "whatever fails, a shipment is saved whole or not at all, and a retry doesn
   })
 }
 
+// Saves a shipment of order 1's first line behind the server's back, with one capture.
+fn is_forgery_saved(quantity: Int, method: Int, amount: Int) -> Bool {
+  with db.Pool = db.new_pool(), Db = test_db.of_scene() {
+    db.transaction(tx => {
+      tx.execute("insert into shipped select id, 9, 1, {quantity}, clock from orders")
+      tx.execute("""
+        insert into capture (order_id, event, line, method, amount, at)
+        select id, 9, 1, {method}, {amount}, clock from orders
+        """)
+    }) catch _ {
+      return false
+    }
+  }
+
+  true
+}
+
+test "the database itself refuses a capture that breaks a rule" {
+  with_server(() => {
+    order = new_order(admin(), [(10, 5)])
+    _ = (order.hold(10, 60, is_single: true), order.hold(99, 70), order.hold(19), order.hold(99))
+    _ = (order.ship([(1, 1)]), order.advance(70))
+    expect not is_forgery_saved(1, 2, 10)  // expired
+    expect not is_forgery_saved(2, 3, 20)  // more than the hold
+    expect not is_forgery_saved(1, 4, 9)   // not fully funded
+    expect not is_forgery_saved(5, 4, 50)  // more than was ordered
+    expect is_forgery_saved(1, 4, 10)
+  })
+}
+
+test "the database itself refuses a second capture of a single-capture hold" {
+  with_server(() => {
+    order = new_order(admin(), [(10, 5)])
+    _ = (order.hold(99, is_single: true), order.ship([(1, 1)]), order.hold(99, is_single: true))
+    expect not is_forgery_saved(1, 1, 10)
+    expect is_forgery_saved(1, 2, 10)
+  })
+}
+
 fn set_up_developer(name: Str) -> Customer {
   developer = add_developer(name)
   for _ in 0..2 {
