@@ -211,6 +211,37 @@ test "a refused shipment changes nothing" {
   })
 }
 
+test "a refusal names the shipment's unfunded lines, and the same key works once it's funded" {
+  with_server(() => {
+    order = new_order(admin(), [(99, 1), (30, 2), (5, 3)])
+    _ = order.hold(64)
+    refused = order.with_key("k").ship([(3, 2), (2, 2)])
+    expect refused.status() == 402
+    expect refused.json_at("unfunded")
+      == `{"amount":6,"lines":[{"line":3,"sku":"admin's mug","quantity":2,"amount":6}]}`
+    _ = order.gift_card(6)
+    expect order.with_key("k").ship([(3, 2), (2, 2)]).status() == 201
+  })
+}
+
+test "an order asks for a fresh hold after a single capture or an expiry, and for just enough" {
+  with_server(() => {
+    order = new_order(admin(), [(30, 1), (20, 2)])
+    expect order.get().int_at("needs_hold.amount") == 70
+    _ = order.hold(70, is_single: true)
+    expect order.get().json_at("needs_hold") == `{"amount":0,"lines":[]}`
+    expect order.ship([(1, 1)]).json_at("needs_hold.lines")
+      == `[{"line":2,"sku":"admin's mug","quantity":2,"amount":40}]`
+    _ = order.hold(40, 60)
+    expect order.get().int_at("needs_hold.amount") == 0
+    expect order.advance(60).int_at("needs_hold.amount") == 40
+    _ = order.hold(39)
+    expect order.ship([(2, 2)]).status() == 402
+    _ = order.hold(1)
+    expect order.ship([(2, 2)]).int_at("needs_hold.amount") == 0
+  })
+}
+
 test "shipments that race can't spend the same money, or ship the same goods" {
   with_server(() => {
     (poor, small) = (new_order(admin(), [(30, 9)]), new_order(admin(), [(30, 2)]))

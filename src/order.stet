@@ -69,7 +69,21 @@ pub fn line_total(entries: [Entry], line: Int) -> Int {
   entries.sum(entry => if entry.line == line { entry.amount } else { 0 })
 }
 
-// What a shipment could take from this method now.
+// What a shipment could take from all of the methods now.
+pub fn Order.funds(self) -> Int {
+  claim result == @methods.sum(method => spendable(self, method))
+
+  var funds = 0
+  for at, method in @methods {
+    invariant funds == @methods[..at].sum(each => spendable(self, each))
+
+    funds += @available(method)
+  }
+
+  funds
+}
+
+// What a shipment could take from this one.
 pub fn Order.available(self, method: Method) -> Int {
   claim result == spendable(self, method)
 

@@ -12,7 +12,7 @@ import ./order {
   Amount, Kind, Line, Method, Order, Price, Quantity, max_lines, max_methods, max_shipments,
 }
 import ./shipping { Item }
-import ./views { MethodView, OrderView, ShipmentView }
+import ./views { Declined, MethodView, OrderView, ShipmentView }
 
 // A `change` is one transaction. If it's sent again with the same idempotency-key header, it gets
 // the first reply.
@@ -143,12 +143,23 @@ fn add_method(
 type Items = List<Item> where 1 <= it.size <= max_lines
 data NewShipment is Json { items: Items }
 
+type ShipmentReply = funded(ShipmentView) | declined(Declined)
+
+ShipmentReply is http.Reply {
+  fn respond(take self) -> http.Response {
+    match self {
+      :funded(shipment) => http.json(201, json.encode(shipment))
+      :declined(why) => http.json(402, json.encode(why))
+    }
+  }
+}
+
 fn add_shipment(
   developer: SignedIn<Text>,
   edit tx: Tx,
   id: Int,
   new: NewShipment,
-) -> Created<ShipmentView> {
+) -> ShipmentReply {
   locked = ledger.lock(edit tx, developer, id)
   if locked.order.shipment_count() >= max_shipments {
     fail error.conflict("An order can have {max_shipments} shipments.", code: "too_many_shipments")
@@ -160,10 +171,10 @@ fn add_shipment(
         error.bad_request("The order has no line {line}.", code: "no_such_line")
       :not_open(line) =>
         error.conflict("Line {line} hasn't that many left to ship.", code: "not_open")
-      :short => error.new(402, "The shipment can't be fully funded.", code: "insufficient_funds")
+      :short(gaps) => return :declined(views.declined(locked.order, gaps))
     }
   }
 
   locked.add_shipment(edit tx, shipment)
-  Created(views.of_shipment(locked.order, shipment))
+  :funded(views.of_shipment(shipment.applied_to(locked.order), shipment))
 }

@@ -1,5 +1,6 @@
 // Funding a shipment in full, or refusing it.
 import ./choice
+import ./coverage { Gap, Goods }
 import ./order {
   Entry, Line, Order, Quantity, Shipped, paid_by, paid_for, spendable, units_shipped,
 }
@@ -11,7 +12,7 @@ pub data Item { line: Int, quantity: Quantity }
 // The rows that a shipment adds to its order.
 pub data Shipment { number: Int, shipped: List<Shipped>, captures: List<Entry> }
 
-pub type Refusal = no_such_line(Int) | not_open(Int) | short
+pub type Refusal = no_such_line(Int) | not_open(Int) | short(List<Gap>)
 
 spec fn units_asked(items: [Item], line: Int) -> Int {
   claim result >= 0
@@ -85,11 +86,25 @@ pub fn ship(order: Order, items: [Item]) -> Shipment {
 
   check_open(order, items)
   cost = order.lines.sum(line => line.unit_price * quantity_of(items, line))
+  if cost > order.funds() { fail Refusal.short(unfunded(order, items)) }
   purses = purses_of(order)
-  if cost > purses.sum(purse => purse.cents) { fail Refusal.short }
   shipment = fund(order, items, choice.arrange(order, purses))
   prove every entry in shipment.captures { held_by(purses, entry.method) > 0 }
   shipment
+}
+
+pub fn Shipment.applied_to(self, take order: Order) -> Order {
+  order.shipped.extend(@shipped)
+  order.captures.extend(@captures)
+  order
+}
+
+fn unfunded(order: Order, items: [Item]) -> List<Gap> {
+  goods = order.lines.map(line => {
+    Goods { line: line.number, unit_price: line.unit_price, quantity: quantity_of(items, line) }
+  })
+
+  coverage.gaps(goods, order.funds())
 }
 
 fn quantity_of(items: [Item], line: Line) -> Int {

@@ -3,8 +3,7 @@ import ./samples { day, order_of, trail }
 // Ships these quantities of these lines, and returns the trail.
 fn send(edit order: Order, items: [(Int, Int)]) -> List<(Int, Int, Int)> {
   shipment = ship(order, items.map(((line, quantity)) => Item { line, quantity }))
-  order.shipped.extend(shipment.shipped)
-  order.captures.extend(shipment.captures)
+  order = shipment.applied_to(order)
   trail(shipment.captures)
 }
 
@@ -24,7 +23,7 @@ test "on a tie, a single-capture hold goes first, then the older hold, then a gi
 
 test "a shipment that's a cent short is refused" {
   var order = order_of([(50, 2)], [(:hold, 60, 1), (:gift_card, 39, none)])
-  expect send(edit order, [(1, 2)]) fails :short
+  expect send(edit order, [(1, 2)]) fails :short([Gap { line: 1, quantity: 1, amount: 1 }])
 }
 
 test "a hold can be captured until the moment that it expires" {
@@ -32,13 +31,13 @@ test "a hold can be captured until the moment that it expires" {
   order.now = day(1) - 1s
   expect send(edit order, [(1, 1)]) == [(1, 1, 50)]
   order.now = day(1)
-  expect send(edit order, [(1, 1)]) fails :short
+  expect send(edit order, [(1, 1)]) fails :short(_)
 }
 
 test "a single-capture hold funds several lines of one shipment, and no later one" {
   var order = order_of([(10, 2), (20, 1)], [(:single_capture_hold, 100, 1)])
   expect send(edit order, [(1, 1), (2, 1)]) == [(1, 1, 10), (2, 1, 20)]
-  expect send(edit order, [(1, 1)]) fails :short
+  expect send(edit order, [(1, 1)]) fails :short(_)
 }
 
 test "free goods ship with no money, and leave a single-capture hold open" {

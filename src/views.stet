@@ -2,6 +2,7 @@
 import json { Json }
 import server/row_ids { Id }
 import ./access { Orders }
+import ./coverage { Gap }
 import ./order { Entry, Kind, Line, Method, Order, line_total, method_total }
 import ./shipping { Shipment }
 
@@ -14,6 +15,7 @@ pub data OrderView {
   captured: Int,
   lines: List<LineView>,
   methods: List<MethodView>,
+  needs_hold: Shortfall,
 }
 
 pub OrderView is Json
@@ -32,6 +34,7 @@ pub fn of_order(order: Order) -> OrderView {
     captured: total(order.captures),
     lines: order.lines.map(line => of_line(order, line)),
     methods: order.methods.map(method => of_method(order, method)),
+    needs_hold: of_gaps(order, coverage.needs_hold(order)),
   }
 }
 
@@ -60,6 +63,37 @@ fn of_line(order: Order, line: Line) -> LineView {
     funding: order.captures.filter(entry => entry.line == line.number).map(entry => {
       Funding { shipment: entry.event, method: entry.method, amount: entry.amount, at: entry.at }
     }),
+  }
+}
+
+// ## Unfunded goods
+
+pub data Shortfall { amount: Int, lines: List<UnfundedLine> }
+pub data UnfundedLine is Json { line: Int, sku: Text, quantity: Int, amount: Int }
+pub UnfundedLine is row_ids.Searchable { skip sku }  // A line is never deleted.
+
+fn of_gaps(order: Order, gaps: [Gap]) -> Shortfall {
+  Shortfall {
+    amount: gaps.sum(gap => gap.amount),
+    lines: gaps.map(gap => {
+      UnfundedLine {
+        line: gap.line,
+        sku: order.lines[gap.line - 1].sku,
+        quantity: gap.quantity,
+        amount: gap.amount,
+      }
+    }),
+  }
+}
+
+// This has the fields of any other error, and says which of the shipment's lines lack money.
+pub data Declined is Json { error: Literal, code: Literal, unfunded: Shortfall }
+
+pub fn declined(order: Order, gaps: [Gap]) -> Declined {
+  Declined {
+    error: "The shipment can't be fully funded, so nothing was charged.",
+    code: "insufficient_funds",
+    unfunded: of_gaps(order, gaps),
   }
 }
 
@@ -112,6 +146,7 @@ pub data ShipmentView is Json {
   amount: Int,
   captures: List<Capture>,
   lines: List<ShippedLine>,
+  needs_hold: Shortfall,
 }
 
 // What one method was charged for the whole shipment.
@@ -119,7 +154,7 @@ pub data Capture { method: Int, amount: Int, released: Int }
 pub data ShippedLine { line: Int, quantity: Int, amount: Int, funding: List<Share> }
 pub data Share { method: Int, amount: Int }
 
-// `order` is as it was before the shipment.
+// `order` is as it is after the shipment.
 pub fn of_shipment(order: Order, shipment: Shipment) -> ShipmentView {
   ShipmentView {
     shipment: shipment.number,
@@ -135,6 +170,7 @@ pub fn of_shipment(order: Order, shipment: Shipment) -> ShipmentView {
         funding: shares(entries),
       }
     }),
+    needs_hold: of_gaps(order, coverage.needs_hold(order)),
   }
 }
 
