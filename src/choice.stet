@@ -1,12 +1,26 @@
-// Which methods a shipment takes its money from first.
+// Which methods a shipment takes its money from. This only puts the purses in an order, so a
+// mistake here could waste a hold, but couldn't overdraw one or refuse a shipment.
 import ./order { Method, Order }
 import ./purse { Purse }
 
-// Returns the purses in the order that they should be spent.
-pub fn arrange(order: Order, purses: [Purse]) -> List<Purse> {
+// Choosing among these is a subset-sum problem, and each one can double the search.
+pub const max_open_single_holds = 20
+
+// Returns the purses in the order that they should be spent. They have to hold at least `cost`.
+pub fn arrange(order: Order, purses: [Purse], cost: Int) -> List<Purse> {
   claim is_permutation(result, purses)
 
-  purses.sorted_by(purse => urgency(order.methods[purse.method - 1]))
+  by_expiry = purses.sorted_by(purse => urgency(order.method(purse.method)))
+  chosen = choose_single_holds(order, by_expiry, cost)
+
+  // The chosen ones go first, since whatever is left in them is lost. The sort is stable.
+  by_expiry.sorted_by(purse => {
+    if chosen.has(purse.method) { 0 } else if is_single(order, purse) { 2 } else { 1 }
+  })
+}
+
+fn is_single(order: Order, purse: Purse) -> Bool {
+  order.method(purse.method).kind == :single_capture_hold
 }
 
 // Money that expires first goes first. On a tie, the least flexible kind does, and then the oldest.
@@ -18,4 +32,51 @@ fn urgency(method: Method) -> (Bool, Moment, Int, Int) {
   }
 
   (method.expires_at is none, method.expires_at else Moment.epoch(), flexibility, method.number)
+}
+
+// A single-capture hold, and the money in other kinds of method that's more urgent than it is.
+data Candidate { method: Int, cents: Int, flexible_before: Int }
+
+// `flexible` is all of the money in other kinds of method. `spare` is what the order could release
+// and still fund all of its open goods.
+data Search { flexible: Int, spare: Int }
+
+// Some holds to capture, and how much that releases which the open goods needed.
+data Pick { methods: List<Int>, lost: Int }
+
+fn choose_single_holds(order: Order, by_expiry: [Purse], cost: Int) -> List<Int> {
+  var candidates = List<Candidate>(), flexible = 0
+  for purse in by_expiry {
+    if not is_single(order, purse) {
+      flexible += purse.cents
+    } else if purse.cents > 0 {
+      candidates.push(Candidate {
+        method: purse.method,
+        cents: purse.cents,
+        flexible_before: flexible,
+      })
+    }
+  }
+
+  search = Search { flexible, spare: max(order.funds() - order.open_value(), 0) }
+  pick = search.best(candidates, cost) else panic("all of the purses together cover the cost")
+  pick.methods
+}
+
+// Returns the pick that loses least, and on a tie the one with the most urgent holds. Returns none
+// if these holds and the flexible money can't cover what's due.
+fn Search.best(self, candidates: [Candidate], due: Int) -> Pick? {
+  claim terminates
+
+  reached = candidates.first()?.flexible_before else @flexible
+  if due <= reached { return Pick { methods: [], lost: max(-due - @spare, 0) } }
+
+  next = try candidates.first()
+  var taken = try @best(candidates[1..], due - next.cents)
+  if taken.lost > 0 and @best(candidates[1..], due) is some(skipped) and skipped.lost < taken.lost {
+    return skipped
+  }
+
+  taken.methods.push(next.method)
+  taken
 }

@@ -198,6 +198,16 @@ test "a single capture releases the rest of its hold" {
   })
 }
 
+test "an order can have 20 single-capture holds open at once" {
+  with_server(() => {
+    order = new_order(admin(), [(1, 30)])
+    for _ in 0..20 { expect order.hold(1, is_single: true).status() == 201 }
+    expect order.hold(1, is_single: true).text_at("code") == "too_many_single_capture_holds"
+    expect order.hold(1, 2000).status() == 201 and order.ship([(1, 1)]).status() == 201
+    expect order.hold(1, is_single: true).status() == 201
+  })
+}
+
 test "a refused shipment changes nothing" {
   with_server(() => {
     order = new_order(admin(), [(30, 2), (5, 1)])

@@ -49,6 +49,10 @@ pub fn Order.total(self) -> Int { @lines.sum(line => line.unit_price * line.quan
 
 pub fn Method.has_expired(self, now: Moment) -> Bool { @expires_at is some(end) and now >= end }
 
+pub fn Order.line(self, number: Int) -> read Line { @lines[number - 1] }
+
+pub fn Order.method(self, number: Int) -> read Method { @methods[number - 1] }
+
 pub fn Order.shipment_count(self) -> Int { @shipped.last()?.shipment else 0 }
 
 pub fn Order.open_quantity(self, line: Line) -> Int {
@@ -56,6 +60,8 @@ pub fn Order.open_quantity(self, line: Line) -> Int {
 
   line.quantity - @shipped.sum(row => if row.line == line.number { row.quantity } else { 0 })
 }
+
+pub fn Order.open_value(self) -> Int { @lines.sum(line => line.unit_price * @open_quantity(line)) }
 
 pub fn method_total(entries: [Entry], method: Int) -> Int {
   claim result == paid_by(entries, method)
@@ -97,6 +103,10 @@ pub fn Order.balance(self, method: Method) -> Int {
     :hold | :gift_card => method.amount - captured
     :single_capture_hold => if captured == 0 { method.amount } else { 0 }
   }
+}
+
+pub fn Order.open_single_holds(self) -> Int {
+  @methods.count(method => method.kind == :single_capture_hold and @available(method) > 0)
 }
 
 // ## Terms for claims

@@ -7,6 +7,7 @@ import server/http { Created, SignedIn }
 import server/owned
 import server/verbs { Verbs }
 import ./access
+import ./choice { max_open_single_holds }
 import ./ledger { Locked }
 import ./order {
   Amount, Kind, Line, Method, Order, Price, Quantity, max_lines, max_methods, max_shipments,
@@ -94,6 +95,13 @@ data NewHold is Json {
 
 fn add_hold(developer: SignedIn<Text>, edit tx: Tx, id: Int, new: NewHold) -> Created<MethodView> {
   locked = ledger.lock(edit tx, developer, id)
+  if new.single_capture and locked.order.open_single_holds() >= max_open_single_holds {
+    fail error.conflict(
+      "An order can have {max_open_single_holds} single-capture holds open at once.",
+      code: "too_many_single_capture_holds",
+    )
+  }
+
   kind: Kind = if new.single_capture { :single_capture_hold } else { :hold }
   Created(add_method(edit tx, locked, kind, new.card, new.amount, new.expires_in_seconds))
 }

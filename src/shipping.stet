@@ -88,7 +88,7 @@ pub fn ship(order: Order, items: [Item]) -> Shipment {
   cost = order.lines.sum(line => line.unit_price * quantity_of(items, line))
   if cost > order.funds() { fail Refusal.short(unfunded(order, items)) }
   purses = purses_of(order)
-  shipment = fund(order, items, choice.arrange(order, purses))
+  shipment = fund(order, items, choice.arrange(order, purses, cost))
   prove every entry in shipment.captures { held_by(purses, entry.method) > 0 }
   shipment
 }

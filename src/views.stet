@@ -78,7 +78,7 @@ fn of_gaps(order: Order, gaps: [Gap]) -> Shortfall {
     lines: gaps.map(gap => {
       UnfundedLine {
         line: gap.line,
-        sku: order.lines[gap.line - 1].sku,
+        sku: order.line(gap.line).sku,
         quantity: gap.quantity,
         amount: gap.amount,
       }
