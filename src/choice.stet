@@ -72,6 +72,8 @@ fn Search.best(self, candidates: [Candidate], due: Int) -> Pick? {
   if due <= reached { return Pick { methods: [], lost: max(-due - @spare, 0) } }
 
   next = try candidates.first()
+
+  // allow(deep-input): there are at most `max_open_single_holds` candidates.
   var taken = try @best(candidates[1..], due - next.cents)
   if taken.lost > 0 and @best(candidates[1..], due) is some(skipped) and skipped.lost < taken.lost {
     return skipped

@@ -32,8 +32,8 @@ pub Shipped is Row
 pub data Entry { event: Int, line: Int, method: Int, amount: Amount, at: Moment }
 pub Entry is Row
 
-// `now` is the order's own clock. Lines, methods and shipments are each numbered from 1. No balance
-// is kept: each is worked out from the history, which is oldest first.
+// `now` is the order's own clock. Lines, methods, shipments and refunds are each numbered from 1.
+// No balance is kept: each is worked out from the history, which is oldest first.
 pub data Order {
   id: Int,
   now: Moment,
@@ -41,6 +41,7 @@ pub data Order {
   methods: List<Method> = [],
   shipped: List<Shipped> = [],
   captures: List<Entry> = [],
+  refunds: List<Entry> = [],
 }
   where (every at, line in lines { line.number == at + 1 })
     and (every at, method in methods { method.number == at + 1 })
@@ -54,6 +55,8 @@ pub fn Order.line(self, number: Int) -> read Line { @lines[number - 1] }
 pub fn Order.method(self, number: Int) -> read Method { @methods[number - 1] }
 
 pub fn Order.shipment_count(self) -> Int { @shipped.last()?.shipment else 0 }
+
+pub fn Order.refund_count(self) -> Int { @refunds.last()?.event else 0 }
 
 pub fn Order.open_quantity(self, line: Line) -> Int {
   claim result == line.quantity - units_shipped(@shipped, line.number)
@@ -96,12 +99,13 @@ pub fn Order.available(self, method: Method) -> Int {
   if method.has_expired(@now) { 0 } else { @balance(method) }
 }
 
-// The same, if it hadn't expired.
+// The same, if it hadn't expired. A refund restores a gift card, but a hold's goes to its card.
 pub fn Order.balance(self, method: Method) -> Int {
   captured = method_total(@captures, method.number)
   match method.kind {
-    :hold | :gift_card => method.amount - captured
+    :hold => method.amount - captured
     :single_capture_hold => if captured == 0 { method.amount } else { 0 }
+    :gift_card => method.amount - captured + method_total(@refunds, method.number)
   }
 }
 
@@ -131,8 +135,9 @@ pub spec fn units_shipped(shipped: [Shipped], line: Int) -> Int {
 pub spec fn spendable(order: Order, method: Method) -> Int {
   is_in_date = method.expires_at is none or (method.expires_at is some(end) and order.now < end)
   is_closed = method.kind == :single_capture_hold and paid_by(order.captures, method.number) > 0
+  restored = if method.kind == :gift_card { paid_by(order.refunds, method.number) } else { 0 }
   if is_in_date and not is_closed {
-    method.amount - paid_by(order.captures, method.number)
+    method.amount + restored - paid_by(order.captures, method.number)
   } else {
     0
   }

@@ -59,13 +59,22 @@ pub fn ship(order: Order, items: [Item]) -> Shipment {
     }
   }
 
-  // The harms, stated without `spendable`: a card is charged beyond its hold, after it has expired,
-  // or a second time when it allows only one capture.
+  // The harms, stated without `spendable`: a card is charged beyond its hold, a gift card is
+  // overdrawn, or either is charged after it has expired or when its single capture is used.
   claim if succeeds {
     every method in order.methods {
       if method.kind != :gift_card and paid_by(result.captures, method.number) > 0 {
         paid_by(order.captures, method.number) + paid_by(result.captures, method.number)
           <= method.amount
+      }
+    }
+  }
+
+  claim if succeeds {
+    every method in order.methods {
+      if method.kind == :gift_card and paid_by(result.captures, method.number) > 0 {
+        paid_by(order.captures, method.number) + paid_by(result.captures, method.number)
+          <= method.amount + paid_by(order.refunds, method.number)
       }
     }
   }

@@ -1,0 +1,85 @@
+// Sending money back to the methods that funded a line.
+import ./order { Amount, Entry, Order, paid_by }
+import ./purse { Bill, Purse, held_by }
+
+// `too_much` has the most that could be refunded.
+pub type Refusal = no_such_line | too_much(Int)
+
+// How much has moved between this line and this method.
+spec fn moved(entries: [Entry], line: Int, method: Int) -> Int {
+  entries.sum(entry => if entry.line == line and entry.method == method { entry.amount } else { 0 })
+}
+
+spec fn owed(order: Order, line: Int, method: Int) -> Int {
+  moved(order.captures, line, method) - moved(order.refunds, line, method)
+}
+
+// Returns the entries that the refund adds to the order. The method that paid last is repaid first.
+pub fn refund(order: Order, line: Int, amount: Amount) -> List<Entry> {
+  claim succeeds
+    == (1 <= line <= order.lines.size
+      and amount <= order.methods.sum(method => owed(order, line, method.number)))
+  claim if succeeds { result.sum(entry => entry.amount) == amount }
+  claim if succeeds {
+    every entry in result { entry.line == line }
+  }
+
+  // The harm: a method gets back more for this line than it gave, which may be nothing.
+  claim if succeeds {
+    every entry in result {
+      moved(order.refunds, line, entry.method) + paid_by(result, entry.method)
+        <= moved(order.captures, line, entry.method)
+    }
+  }
+
+  if not (1 <= line <= order.lines.size) { fail Refusal.no_such_line }
+  purses = purses_of(order, line)
+  most = purses.sum(purse => purse.cents)
+  if amount > most { fail Refusal.too_much(most) }
+
+  spec before = purses
+  var latest_first = purses.sorted_by(purse => captures_since(order, line, purse.method))
+  bill = Bill { event: order.refund_count() + 1, line, at: order.now, due: amount }
+  entries = purse.pay(edit latest_first, bill)
+  prove every entry in entries {
+    0 < paid_by(entries, entry.method) <= held_by(before, entry.method)
+  }
+
+  entries
+}
+
+// What each method has given for this line, and not yet had back.
+fn purses_of(order: Order, line: Int) -> List<Purse> {
+  claim result.sum(purse => purse.cents)
+    == order.methods.sum(method => owed(order, line, method.number))
+  claim every number: Int {
+    held_by(result, number)
+      == if 1 <= number <= order.methods.size { owed(order, line, number) } else { 0 }
+  }
+
+  var purses = List<Purse>()
+  for at, method in order.methods {
+    invariant purses.sum(purse => purse.cents)
+      == order.methods[..at].sum(each => owed(order, line, each.number))
+    invariant every number: Int {
+      held_by(purses, number) == if 1 <= number <= at { owed(order, line, number) } else { 0 }
+    }
+
+    cents = total(order.captures, line, method.number) - total(order.refunds, line, method.number)
+    purses.push(Purse { method: method.number, cents })
+  }
+
+  purses
+}
+
+fn total(entries: [Entry], line: Int, method: Int) -> Int {
+  claim result == moved(entries, line, method)
+
+  entries.sum(entry => if entry.line == line and entry.method == method { entry.amount } else { 0 })
+}
+
+// How many entries have been captured since this method last paid for this line.
+fn captures_since(order: Order, line: Int, method: Int) -> Int {
+  last = order.captures.find_last_where(entry => entry.line == line and entry.method == method)
+  if last is some(at) { order.captures.size - 1 - at } else { order.captures.size }
+}
