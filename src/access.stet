@@ -109,3 +109,15 @@ Captures is tables.OfParent {
 pub fn captures(developer: SignedIn<Text>) -> sql.Writable<Captures, sql.Children> {
   Captures.under(orders(developer).as_parents()).writable()
 }
+
+pub type Refunds {}
+
+Refunds is tables.OfParent {
+  Parent = Orders
+  name = "refund"
+  parent_column = "order_id"
+}
+
+pub fn refunds(developer: SignedIn<Text>) -> sql.Writable<Refunds, sql.Children> {
+  Refunds.under(orders(developer).as_parents()).writable()
+}

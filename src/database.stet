@@ -123,5 +123,45 @@ pub Migrations is db.Schema {
           where m.order_id = new.order_id and m.number = new.method and m.expires_at <= new.at)
         """,
     ),
+    db.step(
+      "create_refund",
+      """
+        create table refund (
+          id bigserial primary key,
+          order_id bigint not null references orders,
+          event bigint not null,
+          line bigint not null,
+          method bigint not null,
+          amount bigint not null check (amount > 0),
+          at timestamptz not null,
+          unique (order_id, method, event),
+          foreign key (order_id, line) references line,
+          foreign key (order_id, method) references method);
+        create index refund_by_line on refund (order_id, line, method)
+        """,
+    ),
+    db_rules.on_insert(
+      "refund_within_funding",
+      "refund",
+      """
+        (select sum(r.amount) from refund r
+          where r.order_id = new.order_id and r.line = new.line and r.method = new.method)
+        <= (select coalesce(sum(c.amount), 0) from capture c
+          where c.order_id = new.order_id and c.line = new.line and c.method = new.method)
+        """,
+    ),
+
+    // What's refunded to a gift card can be spent again.
+    db_rules.drop("captures_within_amount"),
+    db_rules.always(
+      "captures_within_balance",
+      "method",
+      """
+        amount + (select coalesce(sum(r.amount), 0) from refund r
+          where r.order_id = method.order_id and r.method = method.number and method.kind = 'gift_card')
+        >= (select coalesce(sum(c.amount), 0) from capture c
+          where c.order_id = method.order_id and c.method = method.number)
+        """,
+    ),
   ]
 }

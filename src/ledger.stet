@@ -28,6 +28,9 @@ pub fn load(edit tx: Tx, developer: SignedIn<Text>, id: Int) -> Order {
     captures: tx.all<Entry>(
       "select * from {access.captures(developer)} where order_id = {id} order by id"
     ),
+    refunds: tx.all<Entry>(
+      "select * from {access.refunds(developer)} where order_id = {id} order by id"
+    ),
   }
 }
 
@@ -61,4 +64,8 @@ pub fn Locked.add_method(self, edit tx: Tx, method: Method) {
 pub fn Locked.add_shipment(self, edit tx: Tx, shipment: Shipment) {
   _ = tx.insert_all(access.shipped(@developer).under_parent(@order.id), shipment.shipped)
   _ = tx.insert_all(access.captures(@developer).under_parent(@order.id), shipment.captures)
+}
+
+pub fn Locked.add_refund(self, edit tx: Tx, entries: [Entry]) {
+  _ = tx.insert_all(access.refunds(@developer).under_parent(@order.id), entries)
 }

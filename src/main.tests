@@ -74,6 +74,10 @@ fn Rehearsal.ship(self, items: [(Int, Int)]) -> Reply {
   @post("shipments", "\{\"items\":[{sent.join(",")}]}")
 }
 
+fn Rehearsal.refund(self, line: Int, amount: Int) -> Reply {
+  @post("refunds", json.object().put("line", line).put("amount", amount).finish())
+}
+
 fn Rehearsal.with_key(self, key: Str) -> Rehearsal {
   Rehearsal { client: @client.with_header("idempotency-key", key), path: @path }
 }
@@ -275,6 +279,36 @@ test "whatever fails, a shipment is saved whole or not at all, and a retry doesn
   })
 }
 
+test "a refund goes back along the line's trail, and a gift card can spend it again" {
+  with_server(() => {
+    order = new_order(admin(), [(50, 1), (20, 1)])
+    _ = (order.hold(30), order.gift_card(20), order.ship([(1, 1)]), order.advance(5000))
+    expect order.refund(1, 51).text_at("code") == "exceeds_funding"
+    expect order.refund(2, 1).text_at("code") == "exceeds_funding"
+    expect order.refund(3, 1).text_at("code") == "no_such_line"
+    expect order.refund(1, 0).status() == 400
+
+    for _ in 0..2 {
+      expect order.with_key("k").refund(1, 25).json_at("returned")
+        == `[{"method":2,"amount":20},{"method":1,"amount":5}]`
+    }
+
+    shown = order.get()
+    expect shown.int_at("refunded") == 25 and shown.int_at("lines.0.refunds.1.amount") == 5
+    expect shown.int_at("methods.1.available") == 20 and shown.int_at("needs_hold.amount") == 0
+    expect order.ship([(2, 1)]).json_at("lines.0.funding") == `[{"method":2,"amount":20}]`
+  })
+}
+
+test "refunds that race can't return more than the line was given" {
+  with_server(() => {
+    order = new_order(admin(), [(50, 1)])
+    _ = (order.hold(30), order.gift_card(20), order.ship([(1, 1)]))
+    expect tasks.map_index(4, _ => order.refund(1, 20).status()).sorted() == [201, 201, 409, 409]
+    expect order.get().int_at("refunded") == 40
+  })
+}
+
 // Saves a shipment of order 1's first line behind the server's back, with one capture.
 fn is_forgery_saved(quantity: Int, method: Int, amount: Int) -> Bool {
   with db.Pool = db.new_pool(), Db = test_db.of_scene() {
@@ -314,11 +348,37 @@ test "the database itself refuses a second capture of a single-capture hold" {
   })
 }
 
+fn is_forged_refund_saved(method: Int, amount: Int) -> Bool {
+  with db.Pool = db.new_pool(), Db = test_db.of_scene() {
+    db.transaction(tx => {
+      tx.execute("""
+        insert into refund (order_id, event, line, method, amount, at)
+        select id, 9, 1, {method}, {amount}, clock from orders
+        """)
+    }) catch _ {
+      return false
+    }
+  }
+
+  true
+}
+
+test "the database itself refuses a refund beyond a method's part, or spending a hold's refund" {
+  with_server(() => {
+    order = new_order(admin(), [(10, 2), (10, 1)])
+    _ = (order.hold(10), order.gift_card(10), order.ship([(1, 1), (2, 1)]), order.refund(1, 4))
+    expect not is_forged_refund_saved(2, 1)  // It funded the other line.
+    expect not is_forged_refund_saved(1, 7)
+    expect is_forged_refund_saved(1, 6)
+    expect not is_forgery_saved(1, 1, 10) and not is_forgery_saved(1, 2, 10)
+  })
+}
+
 fn set_up_developer(name: Str) -> Customer {
   developer = add_developer(name)
   for _ in 0..2 {
     order = new_order(developer, [(100, 50)])
-    _ = (order.hold(5000), order.ship([(1, 1)]))
+    _ = (order.hold(5000), order.ship([(1, 1)]), order.refund(1, 1))
   }
 
   _ = developer.get("/orders?after={developer.get("/orders?limit=1").text_at("next")}")

@@ -5,6 +5,7 @@ import sql { Row }
 pub const max_lines = 100
 pub const max_methods = 100
 pub const max_shipments = 200
+pub const max_refunds = 500
 
 // With these limits an order's total is under 2^53, so any client's JSON reader keeps it exact.
 pub type Price = Int where 0 <= it <= 100_000_000

@@ -10,10 +10,12 @@ import ./access
 import ./choice { max_open_single_holds }
 import ./ledger { Locked }
 import ./order {
-  Amount, Kind, Line, Method, Order, Price, Quantity, max_lines, max_methods, max_shipments,
+  Amount, Kind, Line, Method, Order, Price, Quantity, max_lines, max_methods, max_refunds,
+  max_shipments,
 }
+import ./refunding
 import ./shipping { Item }
-import ./views { Declined, MethodView, OrderView, ShipmentView }
+import ./views { Declined, MethodView, OrderView, RefundView, ShipmentView }
 
 // A `change` is one transaction. If it's sent again with the same idempotency-key header, it gets
 // the first reply.
@@ -25,6 +27,7 @@ pub fn add_routes(edit router: http.Router<Text>) {
   router.change("POST /orders/:id/holds", add_hold)
   router.change("POST /orders/:id/gift-cards", add_gift_card)
   router.change("POST /orders/:id/shipments", add_shipment)
+  router.change("POST /orders/:id/refunds", add_refund)
 }
 
 // ## Orders
@@ -175,8 +178,7 @@ fn add_shipment(
 
   shipment = shipping.ship(locked.order, new.items) catch refusal {
     fail match refusal {
-      :no_such_line(line) =>
-        error.bad_request("The order has no line {line}.", code: "no_such_line")
+      :no_such_line(line) => no_such_line(line)
       :not_open(line) =>
         error.conflict("Line {line} hasn't that many left to ship.", code: "not_open")
       :short(gaps) => return :declined(views.declined(locked.order, gaps))
@@ -185,4 +187,35 @@ fn add_shipment(
 
   locked.add_shipment(edit tx, shipment)
   :funded(views.of_shipment(shipment.applied_to(locked.order), shipment))
+}
+
+// ## Refunds
+
+data NewRefund is Json { line: Int, amount: Amount }
+
+fn add_refund(
+  developer: SignedIn<Text>,
+  edit tx: Tx,
+  id: Int,
+  new: NewRefund,
+) -> Created<RefundView> {
+  locked = ledger.lock(edit tx, developer, id)
+  if locked.order.refund_count() >= max_refunds {
+    fail error.conflict("An order can have {max_refunds} refunds.", code: "too_many_refunds")
+  }
+
+  entries = refunding.refund(locked.order, new.line, new.amount) catch refusal {
+    fail match refusal {
+      :no_such_line => no_such_line(new.line)
+      :too_much(most) =>
+        error.conflict("Line {new.line} has {most} left to refund.", code: "exceeds_funding")
+    }
+  }
+
+  locked.add_refund(edit tx, entries)
+  Created(views.of_refund(entries))
+}
+
+fn no_such_line(line: Int) -> error.Error {
+  error.bad_request("The order has no line {line}.", code: "no_such_line")
 }

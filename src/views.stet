@@ -13,6 +13,7 @@ pub data OrderView {
   now: Moment,
   total: Int,
   captured: Int,
+  refunded: Int,
   lines: List<LineView>,
   methods: List<MethodView>,
   needs_hold: Shortfall,
@@ -32,6 +33,7 @@ pub fn of_order(order: Order) -> OrderView {
     now: order.now,
     total: order.total(),
     captured: total(order.captures),
+    refunded: total(order.refunds),
     lines: order.lines.map(line => of_line(order, line)),
     methods: order.methods.map(method => of_method(order, method)),
     needs_hold: of_gaps(order, coverage.needs_hold(order)),
@@ -47,10 +49,13 @@ pub data LineView {
   quantity: Int,
   open_quantity: Int,
   captured: Int,
+  refunded: Int,
   funding: List<Funding>,
+  refunds: List<Repayment>,
 }
 
 pub data Funding { shipment: Int, method: Int, amount: Int, at: Moment }
+pub data Repayment { refund: Int, method: Int, amount: Int, at: Moment }
 
 fn of_line(order: Order, line: Line) -> LineView {
   LineView {
@@ -60,8 +65,12 @@ fn of_line(order: Order, line: Line) -> LineView {
     quantity: line.quantity,
     open_quantity: order.open_quantity(line),
     captured: line_total(order.captures, line.number),
+    refunded: line_total(order.refunds, line.number),
     funding: order.captures.filter(entry => entry.line == line.number).map(entry => {
       Funding { shipment: entry.event, method: entry.method, amount: entry.amount, at: entry.at }
+    }),
+    refunds: order.refunds.filter(entry => entry.line == line.number).map(entry => {
+      Repayment { refund: entry.event, method: entry.method, amount: entry.amount, at: entry.at }
     }),
   }
 }
@@ -110,6 +119,7 @@ pub data MethodView {
   status: Status,
   available: Int,
   captured: Int,
+  refunded: Int,
   released: Int,  // What expired, or was given up by a single capture.
 }
 
@@ -119,6 +129,8 @@ pub MethodView is row_ids.Searchable { skip label }  // A method is never delete
 pub fn of_method(order: Order, method: Method) -> MethodView {
   available = order.available(method)
   captured = method_total(order.captures, method.number)
+  refunded = method_total(order.refunds, method.number)
+  restored = if method.kind == :gift_card { refunded } else { 0 }
   MethodView {
     method: method.number,
     kind: method.kind,
@@ -134,7 +146,8 @@ pub fn of_method(order: Order, method: Method) -> MethodView {
     },
     available,
     captured,
-    released: method.amount - captured - available,
+    refunded,
+    released: method.amount + restored - captured - available,
   }
 }
 
@@ -183,4 +196,25 @@ fn of_capture(method: Method, shipment: Shipment) -> Capture? {
 
 fn shares(entries: [Entry]) -> List<Share> {
   entries.map(entry => Share { method: entry.method, amount: entry.amount })
+}
+
+// ## Refunds
+
+pub data RefundView is Json {
+  refund: Int,
+  at: Moment,
+  line: Int,
+  amount: Int,
+  returned: List<Share>,
+}
+
+pub fn of_refund(entries: [Entry]) -> RefundView {
+  first = entries.first() else panic("a refund is for at least a cent")
+  RefundView {
+    refund: first.event,
+    at: first.at,
+    line: first.line,
+    amount: total(entries),
+    returned: shares(entries),
+  }
 }
