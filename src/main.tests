@@ -82,6 +82,8 @@ fn Rehearsal.with_key(self, key: Str) -> Rehearsal {
   Rehearsal { client: @client.with_header("idempotency-key", key), path: @path }
 }
 
+// ## Orders, holds and the clock
+
 test "only the admin adds developers" {
   with_server(() => {
     expect anonymous().post("/developers", `{"name":"bo"}`).status() == 401
@@ -169,6 +171,8 @@ test "an order refuses an empty hold, a gift card that it already has, and a 101
     expect order.hold(1).text_at("code") == "too_many_methods"
   })
 }
+
+// ## Shipments
 
 test "a shipment returns its captures and its trail, and the order keeps them" {
   with_server(() => {
@@ -279,6 +283,8 @@ test "whatever fails, a shipment is saved whole or not at all, and a retry doesn
   })
 }
 
+// ## Refunds
+
 test "a refund goes back along the line's trail, and a gift card can spend it again" {
   with_server(() => {
     order = new_order(admin(), [(50, 1), (20, 1)])
@@ -308,6 +314,8 @@ test "refunds that race can't return more than the line was given" {
     expect order.get().int_at("refunded") == 40
   })
 }
+
+// ## The database's own rules
 
 // Saves a shipment of order 1's first line behind the server's back, with one capture.
 fn is_forgery_saved(quantity: Int, method: Int, amount: Int) -> Bool {
@@ -373,6 +381,161 @@ test "the database itself refuses a refund beyond a method's part, or spending a
     expect not is_forgery_saved(1, 1, 10) and not is_forgery_saved(1, 2, 10)
   })
 }
+
+// ## Random rehearsals
+// The test keeps its own books from the replies, and judges each one by SPEC.md's rules.
+
+type Small = Int where 1 <= it <= 60
+type Few = Int where 1 <= it <= 2
+type Which = Int where 0 <= it <= 2
+
+type Action =
+  | hold(Small, Few)
+  | single_hold(Small, Few)
+  | gift_card(Small)
+  | next_day
+  | ship(Which, Few)
+  | ship_each(Few)
+  | refund(Which, Small)
+
+type Actions = List<Action> where it.size <= 16
+
+const prices = [7, 12, 20]
+const ordered = 3
+
+data Card { left: Int, last_day: Int, is_single: Bool = false, is_gift: Bool = false }
+
+data Books {
+  today: Int = 0,
+  cards: List<Card> = [],
+  open: List<Int> = [ordered, ordered, ordered],
+  given: Map<(Int, Int), Int> = Map(),  // by line and method, less what was refunded
+}
+
+fn Books.usable(self, card: Card) -> Int {
+  if @today <= card.last_day { card.left } else { 0 }
+}
+
+fn Books.funds(self) -> Int { @cards.sum(card => @usable(card)) }
+
+// Each method and amount in a list in the reply.
+fn shares_at(reply: Reply, path: Str) -> List<(Int, Int)> {
+  List.filled_by(reply.int_at("{path}.size"), at => {
+    (reply.int_at("{path}.{at}.method"), reply.int_at("{path}.{at}.amount"))
+  })
+}
+
+fn Books.ship(edit self, order: Rehearsal, items: [(Int, Int)]) {
+  reply = order.ship(items)
+  cost = items.sum(((line, quantity)) => prices[line - 1] * quantity)
+  if items.any(((line, quantity)) => quantity > @open[line - 1]) {
+    expect reply.status() == 409
+    return
+  }
+
+  if cost > @funds() {
+    expect reply.status() == 402 and reply.int_at("unfunded.amount") == cost - @funds()
+    return
+  }
+
+  var charged = Map<Int, Int>()
+  for at, (line, quantity) in items {
+    shares = shares_at(reply, "lines.{at}.funding")
+    expect shares.sum(share => share.1) == prices[line - 1] * quantity
+    @open[line - 1] -= quantity
+    for (method, amount) in shares {
+      charged.get_or_insert(method, 0) += amount
+      @given.get_or_insert((line, method), 0) += amount
+    }
+  }
+
+  expect Map.of_pairs(shares_at(reply, "captures")) == charged
+  for method, amount in charged {
+    expect amount <= @usable(@cards[method - 1])
+    edit card = @cards[method - 1]
+    card.left = if card.is_single { 0 } else { card.left - amount }
+  }
+}
+
+fn Books.refund(edit self, order: Rehearsal, line: Int, amount: Int) {
+  reply = order.refund(line, amount)
+  if amount > @given.map((key, cents) => if key.0 == line { cents } else { 0 }).sum() {
+    expect reply.status() == 409
+    return
+  }
+
+  shares = shares_at(reply, "returned")
+  expect shares.sum(share => share.1) == amount
+  for (method, cents) in shares {
+    edit given = @given.get_or_insert((line, method), 0)
+    expect cents <= given
+    given -= cents
+    if @cards[method - 1].is_gift { @cards[method - 1].left += cents }
+  }
+}
+
+fn Books.act(edit self, order: Rehearsal, action: Action) {
+  match action {
+    :hold(amount, days) | :single_hold(amount, days) => {
+      is_single = action is :single_hold(_, _)
+      _ = order.hold(amount, days * 86_400, is_single)
+      @cards.push(Card { left: amount, last_day: @today + days - 1, is_single })
+    }
+    :gift_card(amount) => {
+      _ = order.gift_card(amount, "gift {@cards.size}")
+      @cards.push(Card { left: amount, last_day: 999, is_gift: true })
+    }
+    :next_day => {
+      _ = order.advance(86_400)
+      @today += 1
+    }
+    :ship(at, quantity) => @ship(order, [(at + 1, quantity)])
+    :ship_each(quantity) => @ship(order, [(1, quantity), (2, 1), (3, 1)])
+    :refund(at, amount) => @refund(order, at + 1, amount)
+  }
+}
+
+test "the server agrees with plain books" (actions: Actions) {
+  set_time_limit(5m)
+  with_server(() => {
+    order = new_order(admin(), prices.map(price => (price, ordered)))
+    var books = Books {}
+    for action in actions {
+      books.act(order, action)
+      shown = order.get()
+      for at, card in books.cards {
+        expect shown.int_at("methods.{at}.available") == books.usable(card)
+      }
+
+      // Funds the open goods a unit at a time, to find those that the money doesn't reach.
+      var funds = books.funds(), lacking = List<(Int, Int, Int)>()
+      for at, price in prices {
+        var units = 0, cents = 0
+        for _ in 0..books.open[at] {
+          if funds < price {
+            units += 1
+            cents += price - funds
+          }
+
+          funds = max(funds - price, 0)
+        }
+
+        if units > 0 { lacking.push((at + 1, units, cents)) }
+      }
+
+      expect lacking == List.filled_by(shown.int_at("needs_hold.lines.size"), at => {
+        path = "needs_hold.lines.{at}"
+        (
+          shown.int_at("{path}.line"),
+          shown.int_at("{path}.quantity"),
+          shown.int_at("{path}.amount"),
+        )
+      })
+    }
+  })
+}
+
+// ## Access
 
 fn set_up_developer(name: Str) -> Customer {
   developer = add_developer(name)
