@@ -10,6 +10,7 @@ import ./access
 pub fn add_routes(edit router: http.Router<Text>) {
   // A token is never stored, so a retry can't be sent the same one.
   router.change("POST /developers", add_developer, key: :ignored)
+  router.change("POST /developers/:id/token", replace_token, key: :ignored)
 }
 
 type Name = Text where 1 <= it.char_count() <= 100
@@ -22,4 +23,11 @@ fn add_developer(admin: Staff<Text>, edit tx: Tx, new: NewDeveloper) -> http.Res
     returning id
     """))
   http.json(201, json.object().put("id", id).finish()).with_token("token", token)
+}
+
+// The developer's last token stops working. `must_change` fails with 404 if no row matches.
+fn replace_token(admin: Staff<Text>, edit tx: Tx, id: Int) -> http.Response {
+  token = auth.new_token()
+  tx.must_change("update {access.developers(admin)} set token_hash = {token.hash} where id = {id}")
+  http.json_with_token(201, "token", token)
 }

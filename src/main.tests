@@ -91,6 +91,17 @@ test "only the admin adds developers" {
   })
 }
 
+test "only the admin replaces a token, which ends the old one and keeps the orders" {
+  with_server(() => {
+    ann = add_developer("ann")
+    order = new_order(ann, [(1, 1)])
+    expect ann.post("/developers/2/token", "").status() == 403
+    expect admin().post("/developers/3/token", "").status() == 404
+    renewed = with_token("ann", admin().post("/developers/2/token", "").text_at("token"))
+    expect order.get().status() == 401 and renewed.get(order.path).status() == 200
+  })
+}
+
 test "an order is saved with numbered lines, and listed for its developer alone" {
   with_server(() => {
     (ann, bo) = (add_developer("ann"), add_developer("bo"))
