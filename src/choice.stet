@@ -1,5 +1,5 @@
 // Which methods a shipment takes its money from. This only puts the purses in an order, so a
-// mistake here could waste a hold, but couldn't overdraw one or refuse a shipment.
+// mistake here could waste a hold, but couldn't overdraw one.
 import ./order { Method, Order }
 import ./purse { Purse }
 

@@ -15,7 +15,9 @@ import ./routes
 
 fn add_routes(edit router: http.Router<Text>) {
   developers.add_routes(edit router)
-  routes.add_routes(edit router)
+
+  // The largest order is 130 KB of escaped JSON, and its longest trail takes about 0.1 s to show.
+  router.with(http.Options { max_body: 256 << 10, cpu: 1s }, group => routes.add_routes(edit group))
   router.health("/healthz", () => true)
 }
 

@@ -1,0 +1,19 @@
+#!/usr/bin/env python3
+"""Takes one order to the limits on shipments and refunds, which takes about two minutes.
+
+Start the server first, and give this script the same PORT and ADMIN_TOKEN.
+"""
+import pathlib
+import sys
+
+sys.path.insert(0, str(pathlib.Path(__file__).resolve().parent.parent / "test"))
+from largest import call, items, slowest, wide_trail
+
+order = wide_trail(200)
+for number in range(300):
+    call(f"{order}/refunds", {"line": 2 + number % 99, "amount": 1})
+
+assert call(f"{order}/shipments", items([1]), 409)["code"] == "too_many_shipments"
+assert call(f"{order}/refunds", {"line": 2, "amount": 1}, 409)["code"] == "too_many_refunds"
+assert call(f"{order}/clock", {"advance_seconds": 60}, 200)["needs_hold"]["amount"] == 198
+print("slowest replies, in seconds:", slowest)

@@ -1,0 +1,118 @@
+#!/usr/bin/env python3
+"""Runs the largest orders that the limits allow through two copies of the built server."""
+import json
+import os
+import subprocess
+import time
+import urllib.error
+import urllib.request
+from concurrent.futures import ThreadPoolExecutor
+
+TOKEN = os.environ.get("ADMIN_TOKEN", "a token for this script alone")
+PORTS = [int(os.environ["PORT"]), int(os.environ["PORT"]) + 1]
+slowest = {}
+
+
+def call(path, body=None, expect=201, copy=0):
+    request = urllib.request.Request(
+        f"http://127.0.0.1:{PORTS[copy]}{path}",
+        data=None if body is None else json.dumps(body).encode(),
+        headers={"authorization": f"Bearer {TOKEN}", "content-type": "application/json"},
+    )
+    began = time.monotonic()
+    try:
+        response = urllib.request.urlopen(request, timeout=60)
+    except urllib.error.HTTPError as refusal:
+        response = refusal
+    text = response.read()
+    route = "show" if body is None else path.rsplit("/", 1)[1]
+    slowest[route] = max(slowest.get(route, 0), round(time.monotonic() - began, 2))
+    assert expect in (None, response.status), (path, response.status, text[:300])
+    return response.status if expect is None else json.loads(text)
+
+
+def wait_until_up(copy):
+    for _ in range(300):
+        try:
+            if call("/healthz", expect=None, copy=copy) == 200:
+                return
+        except OSError:
+            pass
+        time.sleep(0.1)
+    raise SystemExit("the server didn't start")
+
+
+def new_order(lines):
+    sent = [{"sku": "🫖" * 100, "unit_price": price, "quantity": count} for price, count in lines]
+    return f"/orders/{call('/orders', {'lines': sent})['id']}"
+
+
+def items(lines, quantity=1):
+    return {"items": [{"line": line, "quantity": quantity} for line in lines]}
+
+
+def most_money():
+    order = new_order([(10**8, 10**4)] * 100)
+    assert call(order, expect=200)["needs_hold"]["amount"] == 10**14
+    for _ in range(100):
+        call(f"{order}/holds", {"card": "visa", "amount": 10**14})
+    assert call(f"{order}/shipments", items(range(1, 101), 10**4))["amount"] == 10**14
+    assert call(f"{order}/refunds", {"line": 100, "amount": 10**12})["amount"] == 10**12
+
+
+def longest_search():
+    """No set of these holds fits the shipment, so the search can't stop early."""
+    for cost in [10_001, 19_001]:
+        order = new_order([(cost, 1), (10**6, 1)])
+        for _ in range(20):
+            call(f"{order}/holds", {"card": "visa", "amount": 1000, "single_capture": True})
+        captures = call(f"{order}/shipments", items([1]))["captures"]
+        assert sum(capture["released"] for capture in captures) == 999
+
+
+def wide_trail(shipments):
+    """Each shipment has every line, and empties 99 gift cards, which a refund then fills again."""
+    order = new_order([(99, 201)] + [(1, 201)] * 99)
+    for number in range(99):
+        call(f"{order}/gift-cards", {"code": f"gift {number}", "amount": 1, "expires_in_seconds": 60})
+    call(f"{order}/holds", {"card": "visa", "amount": 99 * 200})
+    for _ in range(shipments):
+        call(f"{order}/shipments", items(range(1, 101)))
+        assert len(call(f"{order}/refunds", {"line": 1, "amount": 99})["returned"]) == 99
+
+    shown = call(order, expect=200)
+    assert sum(len(line["funding"]) for line in shown["lines"]) == shipments * 198
+    assert shown["refunded"] == shipments * 99
+    return order
+
+
+def two_copies_race():
+    order = new_order([(10, 100)])
+    call(f"{order}/holds", {"card": "visa", "amount": 75})
+    for part, body, refusal in [("shipments", items([1]), 402), ("refunds", {"line": 1, "amount": 10}, 409)]:
+        with ThreadPoolExecutor(12) as pool:
+            statuses = pool.map(lambda n: call(f"{order}/{part}", body, None, n % 2), range(24))
+        assert sorted(statuses) == [201] * 7 + [refusal] * 17
+
+
+def main():
+    servers = [
+        subprocess.Popen([os.environ["PROGRAM"]], env={**os.environ, "PORT": str(port), "ADMIN_TOKEN": TOKEN})
+        for port in PORTS
+    ]
+    try:
+        wait_until_up(0)
+        wait_until_up(1)
+        two_copies_race()
+        most_money()
+        longest_search()
+        wide_trail(20)  # slow/longest_trail.py goes on to the limit.
+        print("slowest replies, in seconds:", slowest)
+    finally:
+        for server in servers:
+            server.terminate()
+            server.wait()
+
+
+if __name__ == "__main__":
+    main()
