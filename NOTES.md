@@ -13,3 +13,15 @@
 5. A refund goes back to the payment methods that funded that line, in no more than the amounts they gave.
 6. The fresh hold that an order asks for is exactly what its open goods lack.
 7. A developer can't see or change another's orders.
+
+## Other rules
+- An order's clock starts at the real time, and moves only when it's advanced.
+- A method is expired from the very second of its `expires_at`.
+- A pretend card approves every hold. Holds may add up to more or less than the order, and any of them can fund any line.
+- A line may be free. It then ships with no capture.
+- If a shipment names a line twice, the quantities add up. Lines are funded in the order's own order.
+- A refund is of money alone, and doesn't reopen the goods. It's allowed after its methods have expired.
+- A refund to a gift card can be spent again, until the card expires. A refund to a hold goes to its card, and doesn't revive the hold.
+- A method is `open` while it can pay, `spent` once it's empty or has had its single capture, and otherwise `expired`. Its `released` is the money that expired or that a single capture gave up.
+- The admin's token also works as a developer's, with orders of its own. It can't see anyone else's.
+- Orders are kept for good, and a developer may have any number.

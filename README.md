@@ -1,3 +1,80 @@
 # Partial Capture Sandbox
 
-An HTTP service on Postgres that matches shipments to expiring card holds and gift cards. SPEC.md describes it.
+An HTTP service for rehearsing orders that ship in pieces and are paid in several ways. You create an order, give it card holds and gift cards, advance its clock and submit shipments. The service chooses what to capture, returns a line-by-line funding trail, and lists the open goods that need a fresh hold. No real money moves.
+
+## Running it
+It needs Postgres 14 or later. `stet build` writes the program to tmp/main, which creates its tables when it starts.
+
+    export ADMIN_TOKEN=$(openssl rand -hex 16)
+    DATABASE_URL=postgres://localhost/sandbox tmp/main
+
+It listens on 127.0.0.1:8080, unless HOST or PORT says otherwise. To reach it by a domain name, list that in HOSTS. Several copies can share a database.
+
+## A rehearsal
+    api() { curl -s "127.0.0.1:8080$1" -H "Authorization: Bearer $TOKEN" ${2:+--json "$2"}; echo; }
+    TOKEN=$ADMIN_TOKEN
+
+    ID=$(api /orders '{"lines": [{"sku": "mug", "unit_price": 1500, "quantity": 2}, {"sku": "lamp", "unit_price": 8000, "quantity": 1}]}' | grep -o '[0-9]*' | head -1)
+    api /orders/$ID/holds '{"card": "visa", "amount": 8000, "single_capture": true, "expires_in_seconds": 86400}'
+    api /orders/$ID/gift-cards '{"code": "BIRTHDAY", "amount": 3000}'
+
+    # The gift card pays for the mugs, since capturing the hold would release what the lamp needs.
+    api /orders/$ID/shipments '{"items": [{"line": 1, "quantity": 2}]}'
+
+    # A day later the hold has expired. `needs_hold` lists the lamp, and shipping it gets 402.
+    api /orders/$ID/clock '{"advance_seconds": 86400}'
+    api /orders/$ID/shipments '{"items": [{"line": 2, "quantity": 1}]}'
+
+    api /orders/$ID/holds '{"card": "visa", "amount": 8000}'
+    api /orders/$ID/shipments '{"items": [{"line": 2, "quantity": 1}]}'
+
+    # A mug's price goes back to the gift card, and the order shows the whole trail.
+    api /orders/$ID/refunds '{"line": 1, "amount": 1500}'
+    api /orders/$ID
+
+## Routes
+Money is in whole cents. An order's lines, methods (its holds and gift cards), shipments and refunds are each numbered from 1. A field marked `?` is optional.
+
+| Route | Body | Reply |
+|-|-|-|
+| `POST /developers` (admin) | `name` | The developer's `id` and `token`, which is shown once |
+| `POST /developers/:id/token` (admin) | | A new `token`, which ends the last |
+| `POST /orders` | `lines`, each with `sku`, `unit_price` and `quantity` | The order |
+| `GET /orders?after=&limit=` | | A page of your orders' ids and clocks |
+| `GET /orders/:id` | | Its clock (`now`), each line's `funding` and `refunds`, its `methods`, and `needs_hold` |
+| `POST /orders/:id/holds` | `card` (any name), `amount`, `expires_in_seconds?` (a week), `single_capture?` (false) | The method |
+| `POST /orders/:id/gift-cards` | `code`, `amount`, `expires_in_seconds?` (never) | The method |
+| `POST /orders/:id/clock` | `advance_seconds` | The order |
+| `POST /orders/:id/shipments` | `items`, each with `line` and `quantity` | Its `captures`, each line's `funding`, and the order's `needs_hold` |
+| `POST /orders/:id/refunds` | `line`, `amount` | What was `returned` to each method |
+| `GET /healthz` | | 200 |
+
+To retry a write under /orders safely, send an `Idempotency-Key` header. For a day, a repeat gets the first reply.
+
+A refusal has an `error` and changes nothing. These also have a `code`:
+
+| Status | Code |
+|-|-|
+| 400 | `no_such_line`, `too_far_ahead` (after the year 9999) |
+| 402 | `insufficient_funds`, with the shipment's `unfunded` lines |
+| 409 | `not_open` (more than is left to ship), `exceeds_funding` (more than is left to refund), `duplicate_gift_card` |
+| 409 | `too_many_methods` (100 an order), `too_many_single_capture_holds` (20 open at once), `too_many_shipments` (200), `too_many_refunds` (500) |
+
+An order has up to 100 lines, each of up to 10,000 units at up to $1,000,000.
+
+## How the money is chosen
+- A shipment reaches for methods in order of expiry, until they cover it. On a tie, single-capture holds come first, then other holds, then gift cards.
+- Capturing a single-capture hold releases the rest of it. So those that are reached are filled first, and if that would release money which the open goods need, the service picks the set of them that leaves the least unfunded.
+- `needs_hold` gives the money that's usable now to the open lines in order, and lists what it doesn't reach. It counts a single-capture hold in full, as if the rest of the order shipped together.
+- A refund goes first to the method that paid for the line last.
+
+## What's checked
+**Proved,** of the functions that decide a shipment, a refund and `needs_hold`, for any order on which they return:
+- A shipment never takes a hold past its amount or overdraws a gift card, captures nothing that has expired, and never captures a single-capture hold that an earlier shipment did.
+- It funds each line to the cent and charges for no other. It's accepted exactly when its goods are open and the usable money covers them.
+- A refund adds up to what was asked, and no method gets back more for a line than it gave. It's accepted exactly when the line exists and has that much left.
+- The amount in `needs_hold` is the open goods' price less the usable money, or zero if that covers them.
+
+**Checked by the database at each commit:** the limits on captures and refunds above, that each shipped line is fully funded, that no more ships than was ordered, and that a clock never goes back.
+
+**Only tested:** that those functions never panic, which methods are chosen (against a search of every set), which lines are listed as unfunded, loading and saving, the replies, that a refusal saves nothing, retries, crashes, races between requests and between copies, and that developers are kept apart.
