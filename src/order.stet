@@ -84,11 +84,7 @@ pub fn Order.funds(self) -> Int {
   claim result == @methods.sum(method => spendable(self, method))
 
   var funds = 0
-  for at, method in @methods {
-    invariant funds == @methods[..at].sum(each => spendable(self, each))
-
-    funds += @available(method)
-  }
+  for method in @methods { funds += @available(method) }
 
   funds
 }

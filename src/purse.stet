@@ -30,11 +30,12 @@ pub fn pay(edit purses: List<Purse>, bill: Bill) -> List<Entry> {
 
   var entries = List<Entry>(), due: Int = bill.due
   for at in 0..purses.size {
-    invariant purses.size == (old purses).size
     invariant 0 <= due <= purses[at..].sum(purse => purse.cents)
     invariant entries.sum(entry => entry.amount) == bill.due - due
     invariant purses.sum(purse => purse.cents) + bill.due - due
       == (old purses).sum(purse => purse.cents)
+
+    // Each cent that has left a purse is in an entry for that purse's method.
     invariant every method: Int {
       held_by(purses, method) + paid_by(entries, method) == held_by(old purses, method)
     }

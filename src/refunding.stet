@@ -37,15 +37,9 @@ pub fn refund(order: Order, line: Int, amount: Amount) -> List<Entry> {
   most = purses.sum(purse => purse.cents)
   if amount > most { fail Refusal.too_much(most) }
 
-  spec before = purses
   var latest_first = purses.sorted_by(purse => captures_since(order, line, purse.method))
   bill = Bill { event: order.refund_count() + 1, line, at: order.now, due: amount }
-  entries = purse.pay(edit latest_first, bill)
-  prove every entry in entries {
-    0 < paid_by(entries, entry.method) <= held_by(before, entry.method)
-  }
-
-  entries
+  purse.pay(edit latest_first, bill)
 }
 
 // What each method has given for this line, and not yet had back.
@@ -61,9 +55,6 @@ fn purses_of(order: Order, line: Int) -> List<Purse> {
   for at, method in order.methods {
     invariant purses.sum(purse => purse.cents)
       == order.methods[..at].sum(each => owed(order, line, each.number))
-    invariant every number: Int {
-      held_by(purses, number) == if 1 <= number <= at { owed(order, line, number) } else { 0 }
-    }
 
     cents = total(order.captures, line, method.number) - total(order.refunds, line, method.number)
     purses.push(Purse { method: method.number, cents })

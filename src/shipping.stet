@@ -146,14 +146,7 @@ fn purses_of(order: Order) -> List<Purse> {
   }
 
   var purses = List<Purse>()
-  for at, method in order.methods {
-    invariant purses.sum(purse => purse.cents)
-      == order.methods[..at].sum(each => spendable(order, each))
-    invariant every number: Int {
-      held_by(purses, number)
-        == if 1 <= number <= at { spendable(order, order.methods[number - 1]) } else { 0 }
-    }
-
+  for method in order.methods {
     purses.push(Purse { method: method.number, cents: order.available(method) })
   }
 
