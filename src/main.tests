@@ -1,6 +1,7 @@
 // These tests run the real server beside an empty database, on a simulated network and clock.
 import json
 import keys { FakeKeys }
+import random
 import tasks
 import server/access_test { Customer }
 import server/db { Schema }
@@ -506,42 +507,62 @@ fn Books.act(edit self, order: Rehearsal, action: Action) {
   }
 }
 
-test "the server agrees with plain books" (actions: Actions) {
-  set_time_limit(5m)
-  with_server(() => {
-    order = new_order(admin(), prices.map(price => (price, ordered)))
-    var books = Books {}
-    for action in actions {
-      books.act(order, action)
-      shown = order.get()
-      for at, card in books.cards {
-        expect shown.int_at("methods.{at}.available") == books.usable(card)
-      }
+fn rehearse(actions: [Action]) {
+  order = new_order(admin(), prices.map(price => (price, ordered)))
+  var books = Books {}
+  for action in actions {
+    books.act(order, action)
+    shown = order.get()
+    for at, card in books.cards {
+      expect shown.int_at("methods.{at}.available") == books.usable(card)
+    }
 
-      // Funds the open goods a unit at a time, to find those that the money doesn't reach.
-      var funds = books.funds(), lacking = List<(Int, Int, Int)>()
-      for at, price in prices {
-        var units = 0, cents = 0
-        for _ in 0..books.open[at] {
-          if funds < price {
-            units += 1
-            cents += price - funds
-          }
-
-          funds = max(funds - price, 0)
+    // Funds the open goods a unit at a time, to find those that the money doesn't reach.
+    var funds = books.funds(), lacking = List<(Int, Int, Int)>()
+    for at, price in prices {
+      var units = 0, cents = 0
+      for _ in 0..books.open[at] {
+        if funds < price {
+          units += 1
+          cents += price - funds
         }
 
-        if units > 0 { lacking.push((at + 1, units, cents)) }
+        funds = max(funds - price, 0)
       }
 
-      expect lacking == List.filled_by(shown.int_at("needs_hold.lines.size"), at => {
-        path = "needs_hold.lines.{at}"
-        (
-          shown.int_at("{path}.line"),
-          shown.int_at("{path}.quantity"),
-          shown.int_at("{path}.amount"),
-        )
-      })
+      if units > 0 { lacking.push((at + 1, units, cents)) }
+    }
+
+    expect lacking == List.filled_by(shown.int_at("needs_hold.lines.size"), at => {
+      path = "needs_hold.lines.{at}"
+      (shown.int_at("{path}.line"), shown.int_at("{path}.quantity"), shown.int_at("{path}.amount"))
+    })
+  }
+}
+
+test "the server agrees with plain books" (actions: Actions) {
+  set_time_limit(5m)
+  with_server(() => rehearse(actions))
+}
+
+// Generated lists are short, so few of them get as far as a refund of a split payment.
+test "the server agrees with plain books over long rehearsals" {
+  set_time_limit(5m)
+  with_server(() => {
+    var rng = random.new(1)
+    for _ in 0..12 {
+      rehearse(List.filled_by(30, _ => {
+        (cents, few, line) = (1 + rng.below(25), 1 + rng.below(2), rng.below(3))
+        match rng.below(10) {
+          0 => Action.hold(cents, few)
+          1 | 2 => :single_hold(cents, few)
+          3 => :gift_card(cents)
+          4 => :next_day
+          5 | 6 => :ship(line, few)
+          7 => :ship_each(few)
+          else => :refund(line, cents)
+        }
+      }))
     }
   })
 }
