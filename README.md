@@ -49,7 +49,7 @@ Money is in whole cents. An order's lines, methods (its holds and gift cards), s
 | `POST /orders/:id/refunds` | `line`, `amount` | What was `returned` to each method |
 | `GET /healthz` | | 200 |
 
-To retry a write under /orders safely, send an `Idempotency-Key` header. For a day, a repeat gets the first reply.
+To retry a write under /orders safely, send an `Idempotency-Key` header. For a day, a repeat does nothing, and gets the first reply. But a reply of over 1 MiB isn't kept, as when you advance the clock of an order with a very long trail. Its repeat gets 409 `already_done`, which means that the first request worked, so get the order to see the result. A different request under a used key gets 409 `key_reused`, and a request that was refused doesn't use up its key.
 
 A refusal has an `error` and changes nothing. These also have a `code`:
 

@@ -327,6 +327,84 @@ test "refunds that race can't return more than the line was given" {
   })
 }
 
+// ## Retries
+
+test "a repeated order, hold, gift card or clock advance gets its first reply, and does nothing" {
+  with_server(() => {
+    body = `{"lines":[{"sku":"mug","unit_price":100,"quantity":1}]}`
+    created = admin().with_header("idempotency-key", "order").post("/orders", body)
+    order = Rehearsal { client: admin(), path: "/orders/{created.int_at("id")}" }
+    hold = order.with_key("hold").hold(60, 100)
+    gift_card = order.with_key("gift").gift_card(10)
+    advance = order.with_key("clock").advance(99)
+    expect [created, hold, gift_card, advance].map(reply => reply.status()) == [201, 201, 201, 200]
+
+    // The order changes in between, so a reply that was made afresh would differ.
+    expect order.hold(5).status() == 201
+    before = order.get().body
+    wait(23h)
+    for (first, repeat) in [
+      (created, admin().with_header("idempotency-key", "order").post("/orders", body)),
+      (hold, order.with_key("hold").hold(60, 100)),
+      (gift_card, order.with_key("gift").gift_card(10)),
+      (advance, order.with_key("clock").advance(99)),
+    ] {
+      expect repeat.status() == first.status() and repeat.body == first.body
+    }
+
+    expect order.get().body == before and order.get().int_at("needs_hold.amount") == 25
+    expect admin().get("/orders").int_at("items.size") == 1
+  })
+}
+
+test "a key is for one request by one developer, and lasts a day" {
+  with_server(() => {
+    (order, other) = (new_order(admin(), [(100, 1)]), new_order(admin(), [(100, 1)]))
+    expect order.with_key("k").hold(60).int_at("method") == 1
+    expect order.with_key("k").hold(61).text_at("code") == "key_reused"
+    expect other.with_key("k").hold(60).text_at("code") == "key_reused"
+
+    ann = add_developer("ann")
+    expect new_order(ann, [(100, 1)]).with_key("k").hold(60).text_at("label") == "ann's visa"
+    wait(25h)
+    expect order.with_key("k").hold(60).int_at("method") == 2
+  })
+}
+
+test "a write that races its own repeats is done once" {
+  with_server(() => {
+    order = new_order(admin(), [(30, 9)])
+    expect tasks.map_index(3, _ => order.with_key("a").hold(90, 100).int_at("method")) == [1, 1, 1]
+    expect tasks.map_index(3, _ => order.with_key("b").advance(99).status()) == [200, 200, 200]
+    expect tasks.map_index(3, _ => order.with_key("c").ship([(1, 1)]).status()) == [201, 201, 201]
+    expect tasks.map_index(3, _ => order.with_key("d").refund(1, 5).status()) == [201, 201, 201]
+    shown = order.get()
+    expect shown.int_at("methods.size") == 1 and shown.int_at("methods.0.available") == 60
+    expect shown.int_at("refunded") == 5
+  })
+}
+
+test "whatever fails, a retried hold adds its money once" {
+  set_time_limit(5m)
+  with_server(() => {
+    order = new_order(admin(), [(100, 1)])
+    _ = simulate(() => order.with_key("k").hold(30))
+    expect order.with_key("k").hold(30).int_at("method") == 1
+    expect order.get().int_at("needs_hold.amount") == 70
+  })
+}
+
+test "whatever fails, a retried advance moves the clock once" {
+  set_time_limit(5m)
+  with_server(() => {
+    order = new_order(admin(), [(100, 1)])
+    _ = (order.hold(30, 60), order.hold(70, 61))
+    _ = simulate(() => order.with_key("k").advance(60))
+    expect order.with_key("k").advance(60).status() == 200
+    expect order.get().int_at("needs_hold.amount") == 30
+  })
+}
+
 // ## The database's own rules
 
 // Saves a shipment of order 1's first line behind the server's back, with one capture.

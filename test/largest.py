@@ -13,11 +13,12 @@ PORTS = [int(os.environ["PORT"]), int(os.environ["PORT"]) + 1]
 slowest = {}
 
 
-def call(path, body=None, expect=201, copy=0):
+def call(path, body=None, expect=201, copy=0, key=None):
+    headers = {"authorization": f"Bearer {TOKEN}", "content-type": "application/json"}
     request = urllib.request.Request(
         f"http://127.0.0.1:{PORTS[copy]}{path}",
         data=None if body is None else json.dumps(body).encode(),
-        headers={"authorization": f"Bearer {TOKEN}", "content-type": "application/json"},
+        headers=headers if key is None else {**headers, "idempotency-key": key},
     )
     began = time.monotonic()
     try:
@@ -86,6 +87,14 @@ def wide_trail(shipments):
     return order
 
 
+def repeat_of_long_reply(order):
+    """A reply of over 1 MiB isn't kept, so its repeat is refused. The clock still moves only once."""
+    first = call(f"{order}/clock", {"advance_seconds": 1}, 200, key="long")
+    repeat = call(f"{order}/clock", {"advance_seconds": 1}, 409, copy=1, key="long")
+    assert repeat["code"] == "already_done"
+    assert call(order, expect=200) == first
+
+
 def two_copies_race():
     order = new_order([(10, 100)])
     call(f"{order}/holds", {"card": "visa", "amount": 75})
@@ -106,7 +115,7 @@ def main():
         two_copies_race()
         most_money()
         longest_search()
-        wide_trail(20)  # slow/longest_trail.py goes on to the limit.
+        repeat_of_long_reply(wide_trail(55))  # slow/longest_trail.py goes on to the limit.
         print("slowest replies, in seconds:", slowest)
     finally:
         for server in servers:
