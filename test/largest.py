@@ -62,9 +62,13 @@ def most_money():
 
 
 def longest_search():
-    """No set of these holds fits the shipment, so the search can't stop early."""
+    """No set of these holds fits the shipment, so the search can't stop early. It mustn't try the expired ones."""
     for cost in [10_001, 19_001]:
         order = new_order([(cost, 1), (10**6, 1)])
+        for _ in range(4):
+            for _ in range(20):
+                call(f"{order}/holds", {"card": "visa", "amount": 1000, "single_capture": True, "expires_in_seconds": 1})
+            call(f"{order}/clock", {"advance_seconds": 1}, 200)
         for _ in range(20):
             call(f"{order}/holds", {"card": "visa", "amount": 1000, "single_capture": True})
         captures = call(f"{order}/shipments", items([1]))["captures"]
