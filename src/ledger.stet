@@ -5,6 +5,7 @@ import server/db { Tx }
 import server/http { SignedIn }
 import server/row
 import ./access
+import ./audit
 import ./order { Entry, Line, Method, Order, Shipped }
 import ./shipping { Shipment }
 
@@ -13,7 +14,7 @@ data Header is Row { id: Int, clock: Moment }
 // Someone else's order gets 404, as if it didn't exist.
 pub fn load(edit tx: Tx, developer: SignedIn<Text>, id: Int) -> Order {
   header = error.found(tx.find<Header>(access.orders(developer), id))
-  Order {
+  order = Order {
     id,
     now: header.clock,
     lines: tx.all<Line>(
@@ -32,6 +33,12 @@ pub fn load(edit tx: Tx, developer: SignedIn<Text>, id: Int) -> Order {
       "select * from {access.refunds(developer)} where order_id = {id} order by id"
     ),
   }
+
+  if not audit.passes(order.lines, order.methods, order.shipped, order.captures, order.refunds) {
+    fail error.other("order {id}'s saved history breaks a rule")
+  }
+
+  order
 }
 
 // Every write to an order needs one of these, so they take turns, and what a handler has checked

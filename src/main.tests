@@ -472,6 +472,16 @@ test "the database itself refuses a refund beyond a method's part, or spending a
   })
 }
 
+test "an order whose saved history breaks a rule is neither shown nor charged, and others go on" {
+  with_server(() => {
+    order = new_order(admin(), [(10, 5)])
+    _ = order.hold(99)
+    expect is_forgery_saved(1, 1, 10)  // It's shipment 9, though there are no others.
+    expect order.get().status() == 500 and order.ship([(1, 1)]).status() == 500
+    expect new_order(admin(), [(10, 5)]).get().status() == 200
+  })
+}
+
 // ## Random rehearsals
 // The test keeps its own books from the replies, and judges each one by SPEC.md's rules.
 

@@ -33,19 +33,23 @@ pub Shipped is Row
 pub data Entry { event: Int, line: Int, method: Int, amount: Amount, at: Moment }
 pub Entry is Row
 
+pub type Lines = List<Line>
+  where it.size <= max_lines and every at, line in it { line.number == at + 1 }
+
+pub type Methods = List<Method>
+  where it.size <= max_methods and every at, method in it { method.number == at + 1 }
+
 // `now` is the order's own clock. Lines, methods, shipments and refunds are each numbered from 1.
 // No balance is kept: each is worked out from the history, which is oldest first.
 pub data Order {
   id: Int,
   now: Moment,
-  lines: List<Line>,
-  methods: List<Method> = [],
+  lines: Lines,
+  methods: Methods = [],
   shipped: List<Shipped> = [],
   captures: List<Entry> = [],
   refunds: List<Entry> = [],
 }
-  where (every at, line in lines { line.number == at + 1 })
-    and (every at, method in methods { method.number == at + 1 })
 
 pub fn Order.total(self) -> Int { @lines.sum(line => line.unit_price * line.quantity) }
 
@@ -123,6 +127,11 @@ pub spec fn paid_by(entries: [Entry], method: Int) -> Int {
 
 pub spec fn paid_for(entries: [Entry], line: Int) -> Int {
   entries.sum(entry => if entry.line == line { entry.amount } else { 0 })
+}
+
+// How much has moved between this line and this method.
+pub spec fn moved(entries: [Entry], line: Int, method: Int) -> Int {
+  entries.sum(entry => if entry.line == line and entry.method == method { entry.amount } else { 0 })
 }
 
 pub spec fn units_shipped(shipped: [Shipped], line: Int) -> Int {

@@ -1,14 +1,9 @@
 // Sending money back to the methods that funded a line.
-import ./order { Amount, Entry, Order, paid_by }
+import ./order { Amount, Entry, Order, moved, paid_by }
 import ./purse { Bill, Purse, held_by }
 
 // `too_much` has the most that could be refunded.
 pub type Refusal = no_such_line | too_much(Int)
-
-// How much has moved between this line and this method.
-spec fn moved(entries: [Entry], line: Int, method: Int) -> Int {
-  entries.sum(entry => if entry.line == line and entry.method == method { entry.amount } else { 0 })
-}
 
 spec fn owed(order: Order, line: Int, method: Int) -> Int {
   moved(order.captures, line, method) - moved(order.refunds, line, method)

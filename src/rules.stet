@@ -1,0 +1,85 @@
+// What has to be true of an order's whole history, however many shipments and refunds it has had.
+import ./order { Entry, Line, Method, Shipped, moved, paid_by, paid_for, units_shipped }
+
+pub spec fn hold(
+  lines: [Line],
+  methods: [Method],
+  shipped: [Shipped],
+  captures: [Entry],
+  refunds: [Entry],
+) -> Bool {
+  (every row in shipped { 1 <= row.line <= lines.size })
+    and are_known(captures, lines, methods)
+    and are_known(refunds, lines, methods)
+    and is_shipped_and_funded(lines, shipped, captures)
+    and is_within_balances(methods, captures, refunds)
+    and is_captured_in_time(methods, captures)
+    and is_captured_once(methods, captures)
+    and is_refunded_within_funding(lines, methods, captures, refunds)
+    and is_numbered(shipped, captures, refunds)
+}
+
+pub spec fn are_known(entries: [Entry], lines: [Line], methods: [Method]) -> Bool {
+  every entry in entries {
+    1 <= entry.line <= lines.size and 1 <= entry.method <= methods.size
+  }
+}
+
+// No more has shipped than was ordered, and each line has been charged for just what has shipped.
+pub spec fn is_shipped_and_funded(lines: [Line], shipped: [Shipped], captures: [Entry]) -> Bool {
+  every line in lines {
+    units_shipped(shipped, line.number) <= line.quantity
+      and paid_for(captures, line.number) == line.unit_price * units_shipped(shipped, line.number)
+  }
+}
+
+// No method has paid more than its amount, besides what was refunded to a gift card.
+pub spec fn is_within_balances(methods: [Method], captures: [Entry], refunds: [Entry]) -> Bool {
+  every method in methods {
+    paid_by(captures, method.number)
+      <= method.amount + if method.kind == :gift_card { paid_by(refunds, method.number) } else { 0 }
+  }
+}
+
+pub spec fn is_captured_in_time(methods: [Method], captures: [Entry]) -> Bool {
+  every entry in captures {
+    if methods.get(entry.method - 1)?.expires_at is some(end) { entry.at < end }
+  }
+}
+
+// All that a single-capture hold has paid was for one shipment.
+pub spec fn is_captured_once(methods: [Method], captures: [Entry]) -> Bool {
+  every one in captures {
+    every other in captures {
+      if one.method == other.method and methods.get(one.method - 1)?.kind == :single_capture_hold {
+        one.event == other.event
+      }
+    }
+  }
+}
+
+// No method has had more back for a line than it gave.
+pub spec fn is_refunded_within_funding(
+  lines: [Line],
+  methods: [Method],
+  captures: [Entry],
+  refunds: [Entry],
+) -> Bool {
+  every line in 1..=lines.size {
+    every method in 1..=methods.size {
+      moved(refunds, line, method) <= moved(captures, line, method)
+    }
+  }
+}
+
+// The last shipment and the last refund have the highest numbers, so the next ones are new. Each
+// has at least one row.
+pub spec fn is_numbered(shipped: [Shipped], captures: [Entry], refunds: [Entry]) -> Bool {
+  last_shipment = shipped.last()?.shipment else 0
+  last_refund = refunds.last()?.event else 0
+  last_shipment <= shipped.size
+    and last_refund <= refunds.size
+    and (every row in shipped { 1 <= row.shipment <= last_shipment })
+    and (every entry in captures { 1 <= entry.event <= last_shipment })
+    and (every entry in refunds { 1 <= entry.event <= last_refund })
+}
