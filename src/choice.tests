@@ -71,11 +71,11 @@ test "no other choice leaves more of the order funded" (
   methods: List<(Kind, Int, Int?)> =
     sources.map(each => (each.kind, Int(each.amount), some(1 + Int(each.days % 4))))
   cost = first + second
-  order = order_of([(cost, 1), (rest, 1)], methods)
+  var order = order_of([(cost, 1), (rest, 1)], methods)
   items = [Item { line: 1, quantity: 1 }]
   if most_left(sources, cost) is some(left) {
-    after = shipping.ship(order, items).applied_to(order)
-    expect coverage.needs_hold(after).sum(gap => gap.amount) == max(Int(rest) - left, 0)
+    order.add_shipment(shipping.ship(order, items))
+    expect coverage.needs_hold(order).sum(gap => gap.amount) == max(Int(rest) - left, 0)
   } else {
     expect shipping.ship(order, items) fails :short(_)
   }

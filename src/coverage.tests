@@ -12,8 +12,8 @@ test "a unit that's only partly covered needs a hold, and free goods never do" {
 test "goods need a fresh hold once theirs expires" {
   var order = order_of([(10, 1), (10, 3)], [(:hold, 30, 1), (:hold, 10, 2)])
   expect lacking(order) == []
-  order.now = day(1)
+  order.set_clock(day(1))
   expect lacking(order) == [(2, 3, 30)]
-  order.now = day(2)
+  order.set_clock(day(2))
   expect lacking(order) == [(1, 1, 10), (2, 3, 30)]
 }

@@ -5,16 +5,16 @@ import server/db { Tx }
 import server/http { SignedIn }
 import server/row
 import ./access
-import ./audit
-import ./order { Entry, Line, Method, Order, Shipped }
-import ./shipping { Shipment }
+import ./order {
+  Entry, Line, Lines, Method, Order, Shipment, Shipped, admits_refund, admits_shipment, max_methods,
+}
 
 data Header is Row { id: Int, clock: Moment }
 
 // Someone else's order gets 404, as if it didn't exist.
 pub fn load(edit tx: Tx, developer: SignedIn<Text>, id: Int) -> Order {
   header = error.found(tx.find<Header>(access.orders(developer), id))
-  order = Order {
+  Order.restore(
     id,
     now: header.clock,
     lines: tx.all<Line>(
@@ -32,18 +32,12 @@ pub fn load(edit tx: Tx, developer: SignedIn<Text>, id: Int) -> Order {
     refunds: tx.all<Entry>(
       "select * from {access.refunds(developer)} where order_id = {id} order by id"
     ),
-  }
-
-  if not audit.passes(order.lines, order.methods, order.shipped, order.captures, order.refunds) {
-    fail error.other("order {id}'s saved history breaks a rule")
-  }
-
-  order
+  ) else fail error.other("order {id}'s saved history breaks a rule")
 }
 
 // Every write to an order needs one of these, so they take turns, and what a handler has checked
-// is still true when it commits.
-pub check Locked { pub readonly order: Order, developer: read SignedIn<Text> }
+// is still true when it commits. Each write is made to `order` too, so it has to keep the rules.
+pub unique type Locked { pub readonly order: Order, developer: read SignedIn<Text> }
 
 pub fn lock(edit tx: Tx, developer: SignedIn<Text>, id: Int) -> Locked {
   _ = error.found(tx.find_for_update<Header>(access.orders(developer), id))
@@ -51,28 +45,40 @@ pub fn lock(edit tx: Tx, developer: SignedIn<Text>, id: Int) -> Locked {
 }
 
 // The order's clock starts at the real time, to the second.
-pub fn add_order(edit tx: Tx, developer: SignedIn<Text>, lines: [Line]) -> Order {
+pub fn add_order(edit tx: Tx, developer: SignedIn<Text>, lines: Lines) -> Order {
   header = row.required(tx.execute_one<Header>("""
     insert into {access.orders(developer)} (clock) values (date_trunc('second', now()))
     returning id, clock
     """))
   _ = tx.insert_all(access.lines(developer).under_parent(header.id), lines)
-  Order { id: header.id, now: header.clock, lines }
+  Order(header.id, header.clock, lines)
 }
 
-pub fn Locked.set_clock(self, edit tx: Tx, now: Moment) {
+pub fn Locked.set_clock(edit self, edit tx: Tx, now: Moment) {
+  proved require now >= @order.now
+
+  @order.set_clock(now)
   tx.must_change("update {access.orders(@developer)} set clock = {now} where id = {@order.id}")
 }
 
-pub fn Locked.add_method(self, edit tx: Tx, method: Method) {
+pub fn Locked.add_method(edit self, edit tx: Tx, method: Method) {
+  proved require method.number == @order.methods.size + 1 <= max_methods
+
+  @order.add_method(method)
   tx.insert(access.methods(@developer).under_parent(@order.id), method)
 }
 
-pub fn Locked.add_shipment(self, edit tx: Tx, shipment: Shipment) {
+pub fn Locked.add_shipment(edit self, edit tx: Tx, shipment: Shipment) {
+  proved require admits_shipment(@order, shipment)
+
+  @order.add_shipment(shipment)
   _ = tx.insert_all(access.shipped(@developer).under_parent(@order.id), shipment.shipped)
   _ = tx.insert_all(access.captures(@developer).under_parent(@order.id), shipment.captures)
 }
 
-pub fn Locked.add_refund(self, edit tx: Tx, entries: [Entry]) {
+pub fn Locked.add_refund(edit self, edit tx: Tx, entries: [Entry]) {
+  proved require admits_refund(@order, entries)
+
+  @order.add_refund(entries)
   _ = tx.insert_all(access.refunds(@developer).under_parent(@order.id), entries)
 }

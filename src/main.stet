@@ -11,7 +11,20 @@ import server/http
 import ./access { Role }
 import ./database
 import ./developers
+import ./ledger
 import ./routes
+
+// Only these functions write to the database, so no route can change an order without its lock,
+// or without proving that the order keeps its rules.
+claim never uses Db.write except [
+  ledger.add_order,
+  ledger.Locked.set_clock,
+  ledger.Locked.add_method,
+  ledger.Locked.add_shipment,
+  ledger.Locked.add_refund,
+  developers.add_developer,
+  developers.replace_token,
+]
 
 fn add_routes(edit router: http.Router<Text>) {
   developers.add_routes(edit router)

@@ -145,7 +145,7 @@ fn add(edit order: Order, edit model: Model, kind: Kind, amount: Int, days: Int?
   number = model.cards.size + 1
   expiry = days.map(count => model.today + count)
   expires_at = expiry.map(on => day(on))
-  order.methods.push(Method { number, kind, label: "visa", amount, expires_at })
+  order.add_method(Method { number, kind, label: "visa", amount, expires_at })
   model.cards.push(Card { number, kind, expiry: expiry else never_expires, left: amount })
 }
 
@@ -165,7 +165,7 @@ fn ship(edit order: Order, edit model: Model, picks: Picks) {
   }
 
   expect lacking == [] and trail(shipment.captures) == model.ship(quantities)
-  order = shipment.applied_to(order)
+  order.add_shipment(shipment)
 }
 
 fn refund(edit order: Order, edit model: Model, line: Int, amount: Int) {
@@ -176,7 +176,7 @@ fn refund(edit order: Order, edit model: Model, line: Int, amount: Int) {
   }
 
   expect amount <= most and trail(entries) == model.refund(line, amount)
-  order.refunds.extend(entries)
+  order.add_refund(entries)
 }
 
 fn rehearse(actions: [Action]) {
@@ -186,7 +186,7 @@ fn rehearse(actions: [Action]) {
       :add(kind, amount, days) => add(edit order, edit model, kind, amount, days.map(n => Int(n)))
       :next_day => {
         model.today += 1
-        order.now = day(model.today)
+        order.set_clock(day(model.today))
       }
       :ship(picks) => ship(edit order, edit model, picks)
       :refund(line, amount) => refund(edit order, edit model, line, amount)

@@ -1,6 +1,8 @@
 // An order and all that has happened to it, as a plain value. Money is in cents.
 import json { Json }
 import sql { Row }
+import ./audit
+import ./rules
 
 pub const max_lines = 100
 pub const max_methods = 100
@@ -33,6 +35,9 @@ pub Shipped is Row
 pub data Entry { event: Int, line: Int, method: Int, amount: Amount, at: Moment }
 pub Entry is Row
 
+// The rows that a shipment adds to its order.
+pub data Shipment { number: Int, shipped: List<Shipped>, captures: List<Entry> }
+
 pub type Lines = List<Line>
   where it.size <= max_lines and every at, line in it { line.number == at + 1 }
 
@@ -41,15 +46,78 @@ pub type Methods = List<Method>
 
 // `now` is the order's own clock. Lines, methods, shipments and refunds are each numbered from 1.
 // No balance is kept: each is worked out from the history, which is oldest first.
-pub data Order {
+pub type Order {
+  pub readonly id: Int,
+  pub readonly now: Moment,
+  pub readonly lines: Lines,
+  pub readonly methods: Methods = [],
+  pub readonly shipped: List<Shipped> = [],
+  pub readonly captures: List<Entry> = [],
+  pub readonly refunds: List<Entry> = [],
+}
+  claim rules.hold(@lines, @methods, @shipped, @captures, @refunds)
+
+  // Its clock never goes back, and nothing that has happened is changed or forgotten.
+  claim every method {
+    @now >= old @now
+      and @lines == old @lines
+      and (old @methods).is_prefix_of(@methods)
+      and (old @shipped).is_prefix_of(@shipped)
+      and (old @captures).is_prefix_of(@captures)
+      and (old @refunds).is_prefix_of(@refunds)
+  }
+
+// ## Making and changing an order
+
+pub fn Order.new(id: Int, now: Moment, take lines: Lines) -> Order { Order { id, now, lines } }
+
+// Returns none if the saved rows break a rule.
+pub fn Order.restore(
   id: Int,
   now: Moment,
-  lines: Lines,
-  methods: Methods = [],
-  shipped: List<Shipped> = [],
-  captures: List<Entry> = [],
-  refunds: List<Entry> = [],
+  take lines: Lines,
+  take methods: Methods,
+  take shipped: List<Shipped>,
+  take captures: List<Entry>,
+  take refunds: List<Entry>,
+) -> Order? {
+  claim (result is not none) == rules.hold(lines, methods, shipped, captures, refunds)
+
+  if not audit.passes(lines, methods, shipped, captures, refunds) { return none }
+  Order { id, now, lines, methods, shipped, captures, refunds }
 }
+
+pub fn Order.set_clock(edit self, now: Moment) {
+  proved require now >= @now
+
+  @now = now
+}
+
+pub fn Order.add_method(edit self, take method: Method) {
+  proved require method.number == @methods.size + 1 <= max_methods
+
+  @methods.push(method)
+}
+
+pub fn Order.add_shipment(edit self, shipment: Shipment) {
+  proved require admits_shipment(self, shipment)
+  claim @shipped == old @shipped + shipment.shipped
+  claim @captures == old @captures + shipment.captures
+  claim @shipment_count() == (old self).shipment_count() + 1
+
+  @shipped.extend(shipment.shipped)
+  @captures.extend(shipment.captures)
+}
+
+pub fn Order.add_refund(edit self, entries: [Entry]) {
+  proved require admits_refund(self, entries)
+  claim @refunds == old @refunds + entries
+  claim @refund_count() == (old self).refund_count() + 1
+
+  @refunds.extend(entries)
+}
+
+// ## Reading an order
 
 pub fn Order.total(self) -> Int { @lines.sum(line => line.unit_price * line.quantity) }
 
@@ -115,6 +183,38 @@ pub fn Order.open_single_holds(self) -> Int {
 }
 
 // ## Terms for claims
+
+// The shipment has the next number and the order's time, and the rules hold once it's added.
+pub spec fn admits_shipment(order: Order, shipment: Shipment) -> Bool {
+  shipment.number == order.shipment_count() + 1
+    and shipment.shipped.size > 0
+    and (every row in shipment.shipped { row.shipment == shipment.number and row.at == order.now })
+    and (every entry in shipment.captures {
+      entry.event == shipment.number and entry.at == order.now
+    })
+    and rules.hold(
+      order.lines,
+      order.methods,
+      order.shipped + shipment.shipped,
+      order.captures + shipment.captures,
+      order.refunds,
+    )
+}
+
+// The same, of a refund.
+pub spec fn admits_refund(order: Order, entries: [Entry]) -> Bool {
+  entries.size > 0
+    and (every entry in entries {
+      entry.event == order.refund_count() + 1 and entry.at == order.now
+    })
+    and rules.hold(
+      order.lines,
+      order.methods,
+      order.shipped,
+      order.captures,
+      order.refunds + entries,
+    )
+}
 
 pub spec fn paid_by(entries: [Entry], method: Int) -> Int {
   claim result >= 0

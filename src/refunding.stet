@@ -1,6 +1,7 @@
 // Sending money back to the methods that funded a line.
-import ./order { Amount, Entry, Order, moved, paid_by }
+import ./order { Amount, Entry, Order, admits_refund, moved, paid_by }
 import ./purse { Bill, Purse, held_by }
+import ./rules
 
 // `too_much` has the most that could be refunded.
 pub type Refusal = no_such_line | too_much(Int)
@@ -27,14 +28,24 @@ pub fn refund(order: Order, line: Int, amount: Amount) -> List<Entry> {
     }
   }
 
+  // The order still keeps every rule once the refund is added, and its number is new.
+  claim if succeeds { admits_refund(order, result) }
+  claim if succeeds {
+    every earlier in order.refunds { earlier.event < result[0].event }
+  }
+
   if not (1 <= line <= order.lines.size) { fail Refusal.no_such_line }
   purses = purses_of(order, line)
   most = purses.sum(purse => purse.cents)
   if amount > most { fail Refusal.too_much(most) }
 
+  spec owing = purses
   var latest_first = purses.sorted_by(purse => captures_since(order, line, purse.method))
   bill = Bill { event: order.refund_count() + 1, line, at: order.now, due: amount }
-  purse.pay(edit latest_first, bill)
+  entries = purse.pay(edit latest_first, bill)
+  prove every entry in entries { held_by(owing, entry.method) > 0 }
+  proof refund_keeps_rules(order, line, entries)
+  entries
 }
 
 // What each method has given for this line, and not yet had back.
@@ -68,4 +79,37 @@ fn total(entries: [Entry], line: Int, method: Int) -> Int {
 fn captures_since(order: Order, line: Int, method: Int) -> Int {
   last = order.captures.find_last_where(entry => entry.line == line and entry.method == method)
   if last is some(at) { order.captures.size - 1 - at } else { order.captures.size }
+}
+
+// ## Proofs
+
+proof fn refund_keeps_rules(order: Order, line: Int, entries: [Entry]) {
+  require 1 <= line <= order.lines.size and entries.size > 0
+  require every entry in entries {
+    entry.line == line
+      and 1 <= entry.method <= order.methods.size
+      and entry.event == order.refund_count() + 1
+      and entry.at == order.now
+  }
+
+  require every method in 1..=order.methods.size {
+    paid_by(entries, method) <= owed(order, line, method)
+  }
+
+  claim admits_refund(order, entries)
+
+  prove every other in 1..=order.lines.size {
+    every method in 1..=order.methods.size {
+      moved(entries, other, method) == if other == line { paid_by(entries, method) } else { 0 }
+    }
+  }
+
+  prove rules.is_refunded_within_funding(
+    order.lines,
+    order.methods,
+    order.captures,
+    order.refunds + entries,
+  )
+  prove rules.is_within_balances(order.methods, order.captures, order.refunds + entries)
+  prove rules.is_numbered(order.shipped, order.captures, order.refunds + entries)
 }

@@ -2,12 +2,12 @@ import ./samples { day, order_of, trail }
 import ./shipping { Item }
 
 fn send(edit order: Order, line: Int) {
-  order = shipping.ship(order, [Item { line, quantity: 1 }]).applied_to(order)
+  order.add_shipment(shipping.ship(order, [Item { line, quantity: 1 }]))
 }
 
 fn give_back(edit order: Order, line: Int, amount: Amount) -> List<(Int, Int, Int)> {
   entries = refund(order, line, amount)
-  order.refunds.extend(entries)
+  order.add_refund(entries)
   trail(entries)
 }
 
@@ -15,7 +15,7 @@ test "a refund goes only to the line's own methods, latest first, even once they
   var order = order_of([(50, 1), (40, 1)], [(:hold, 30, 1), (:hold, 30, 2), (:gift_card, 30, none)])
   send(edit order, 1)
   send(edit order, 2)
-  order.now = day(30)
+  order.set_clock(day(30))
   expect give_back(edit order, 1, 5) == [(1, 2, 5)]
   expect give_back(edit order, 1, 25) == [(1, 2, 15), (1, 1, 10)]
   expect give_back(edit order, 1, 21) fails :too_much(20)

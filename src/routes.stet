@@ -10,8 +10,7 @@ import ./access
 import ./choice { max_open_single_holds }
 import ./ledger { Locked }
 import ./order {
-  Amount, Kind, Line, Method, Order, Price, Quantity, max_lines, max_methods, max_refunds,
-  max_shipments,
+  Amount, Kind, Line, Method, Price, Quantity, max_lines, max_methods, max_refunds, max_shipments,
 }
 import ./refunding
 import ./shipping { Item }
@@ -81,10 +80,10 @@ fn later(now: Moment, seconds: Seconds) -> Moment {
 data Advance is Json { advance_seconds: Seconds }
 
 fn advance_clock(developer: SignedIn<Text>, edit tx: Tx, id: Int, by: Advance) -> OrderView {
-  locked = ledger.lock(edit tx, developer, id)
+  var locked = ledger.lock(edit tx, developer, id)
   now = later(locked.order.now, by.advance_seconds)
   locked.set_clock(edit tx, now)
-  views.of_order(Order { ..copy locked.order, now })
+  views.of_order(locked.order)
 }
 
 // ## Holds and gift cards
@@ -97,7 +96,7 @@ data NewHold is Json {
 }
 
 fn add_hold(developer: SignedIn<Text>, edit tx: Tx, id: Int, new: NewHold) -> Created<MethodView> {
-  locked = ledger.lock(edit tx, developer, id)
+  var locked = ledger.lock(edit tx, developer, id)
   if new.single_capture and locked.order.open_single_holds() >= max_open_single_holds {
     fail error.conflict(
       "An order can have {max_open_single_holds} single-capture holds open at once.",
@@ -106,7 +105,7 @@ fn add_hold(developer: SignedIn<Text>, edit tx: Tx, id: Int, new: NewHold) -> Cr
   }
 
   kind: Kind = if new.single_capture { :single_capture_hold } else { :hold }
-  Created(add_method(edit tx, locked, kind, new.card, new.amount, new.expires_in_seconds))
+  Created(add_method(edit tx, edit locked, kind, new.card, new.amount, new.expires_in_seconds))
 }
 
 data NewGiftCard is Json { code: Label, amount: Amount, expires_in_seconds: Seconds? = none }
@@ -117,36 +116,37 @@ fn add_gift_card(
   id: Int,
   new: NewGiftCard,
 ) -> Created<MethodView> {
-  locked = ledger.lock(edit tx, developer, id)
+  var locked = ledger.lock(edit tx, developer, id)
 
   // Otherwise its balance could be spent twice.
   if locked.order.methods.any(method => method.kind == :gift_card and method.label == new.code) {
     fail error.conflict("The order already has that gift card.", code: "duplicate_gift_card")
   }
 
-  Created(add_method(edit tx, locked, :gift_card, new.code, new.amount, new.expires_in_seconds))
+  Created(
+    add_method(edit tx, edit locked, :gift_card, new.code, new.amount, new.expires_in_seconds)
+  )
 }
 
 fn add_method(
   edit tx: Tx,
-  locked: Locked,
+  edit locked: Locked,
   kind: Kind,
   label: Str,
   amount: Amount,
   lifetime: Seconds?,
 ) -> MethodView {
-  order = locked.order
-  if order.methods.size >= max_methods {
+  if locked.order.methods.size >= max_methods {
     fail error.conflict(
       "An order can have {max_methods} holds and gift cards.",
       code: "too_many_methods",
     )
   }
 
-  expires_at = lifetime.map(seconds => later(order.now, seconds))
-  method = Method { number: order.methods.size + 1, kind, label, amount, expires_at }
+  expires_at = lifetime.map(seconds => later(locked.order.now, seconds))
+  method = Method { number: locked.order.methods.size + 1, kind, label, amount, expires_at }
   locked.add_method(edit tx, method)
-  views.of_method(order, method)
+  views.of_method(locked.order, method)
 }
 
 // ## Shipments
@@ -171,7 +171,7 @@ fn add_shipment(
   id: Int,
   new: NewShipment,
 ) -> ShipmentReply {
-  locked = ledger.lock(edit tx, developer, id)
+  var locked = ledger.lock(edit tx, developer, id)
   if locked.order.shipment_count() >= max_shipments {
     fail error.conflict("An order can have {max_shipments} shipments.", code: "too_many_shipments")
   }
@@ -186,7 +186,7 @@ fn add_shipment(
   }
 
   locked.add_shipment(edit tx, shipment)
-  :funded(views.of_shipment(shipment.applied_to(locked.order), shipment))
+  :funded(views.of_shipment(locked.order, shipment))
 }
 
 // ## Refunds
@@ -199,7 +199,7 @@ fn add_refund(
   id: Int,
   new: NewRefund,
 ) -> Created<RefundView> {
-  locked = ledger.lock(edit tx, developer, id)
+  var locked = ledger.lock(edit tx, developer, id)
   if locked.order.refund_count() >= max_refunds {
     fail error.conflict("An order can have {max_refunds} refunds.", code: "too_many_refunds")
   }

@@ -6,17 +6,20 @@ pub fn day(number: Int) -> Moment { Moment.epoch() + 24h * number }
 // Each line is a unit price and a quantity, and each method a kind, an amount and the day that it
 // expires. The clock is at day 0.
 pub fn order_of(lines: [(Int, Int)], methods: [(Kind, Int, Int?)]) -> Order {
-  Order {
-    id: 1,
-    now: day(0),
-    lines: List.filled_by(lines.size, at => {
+  var order = Order(
+    1,
+    day(0),
+    List.filled_by(lines.size, at => {
       Line { number: at + 1, sku: "mug", unit_price: lines[at].0, quantity: lines[at].1 }
     }),
-    methods: List.filled_by(methods.size, at => {
-      (kind, amount, expires) = methods[at]
-      Method { number: at + 1, kind, label: "visa", amount, expires_at: expires.map(on => day(on)) }
-    }),
+  )
+
+  for at, (kind, amount, expires) in methods {
+    expires_at = expires.map(on => day(on))
+    order.add_method(Method { number: at + 1, kind, label: "visa", amount, expires_at })
   }
+
+  order
 }
 
 // Each entry's line, method and amount.

@@ -2,15 +2,14 @@
 import ./choice
 import ./coverage { Gap, Goods }
 import ./order {
-  Entry, Line, Order, Quantity, Shipped, paid_by, paid_for, spendable, units_shipped,
+  Entry, Line, Order, Quantity, Shipment, Shipped, admits_shipment, paid_by, paid_for, spendable,
+  units_shipped,
 }
 import ./purse { Bill, Purse, held_by }
+import ./rules
 
 // Part of a request to ship. If several name one line, they add up.
 pub data Item { line: Int, quantity: Quantity }
-
-// The rows that a shipment adds to its order.
-pub data Shipment { number: Int, shipped: List<Shipped>, captures: List<Entry> }
 
 pub type Refusal = no_such_line(Int) | not_open(Int) | short(List<Gap>)
 
@@ -93,19 +92,20 @@ pub fn ship(order: Order, items: [Item]) -> Shipment {
     }
   }
 
+  // The order still keeps every rule once the shipment is added, and its number is new.
+  claim if succeeds and items.size > 0 { admits_shipment(order, result) }
+  claim if succeeds {
+    every earlier in order.shipped { earlier.shipment < result.number }
+  }
+
   check_open(order, items)
   cost = order.lines.sum(line => line.unit_price * quantity_of(items, line))
   if cost > order.funds() { fail Refusal.short(unfunded(order, items)) }
   purses = purses_of(order)
   shipment = fund(order, items, choice.arrange(order, purses, cost))
   prove every entry in shipment.captures { held_by(purses, entry.method) > 0 }
+  proof shipment_keeps_rules(order, items, shipment)
   shipment
-}
-
-pub fn Shipment.applied_to(self, take order: Order) -> Order {
-  order.shipped.extend(@shipped)
-  order.captures.extend(@captures)
-  order
 }
 
 fn unfunded(order: Order, items: [Item]) -> List<Gap> {
@@ -163,6 +163,11 @@ fn fund(order: Order, items: [Item], take purses: List<Purse>) -> Shipment {
         == line.unit_price * units_asked(items, line.number)
   }
 
+  claim result.number == order.shipment_count() + 1
+  claim every row in result.shipped {
+    row.shipment == result.number and row.at == order.now and 1 <= row.line <= order.lines.size
+  }
+
   claim every entry in result.captures {
     entry.event == result.number and entry.at == order.now and 1 <= entry.line <= order.lines.size
   }
@@ -184,7 +189,10 @@ fn fund(order: Order, items: [Item], take purses: List<Purse>) -> Shipment {
       entry.event == number and entry.at == order.now and 1 <= entry.line <= at
     }
 
-    invariant every row in shipped { row.line <= at }
+    invariant every row in shipped {
+      row.shipment == number and row.at == order.now and 1 <= row.line <= at
+    }
+
     invariant every done in order.lines[..at] {
       units_shipped(shipped, done.number) == units_asked(items, done.number)
         and paid_for(captures, done.number) == done.unit_price * units_asked(items, done.number)
@@ -194,13 +202,53 @@ fn fund(order: Order, items: [Item], take purses: List<Purse>) -> Shipment {
     if quantity == 0 { continue }
     shipped.push(Shipped { shipment: number, line: line.number, quantity, at: order.now })
     due = line.unit_price * quantity
-    captures.append(purse.pay(edit purses, Bill {
-      event: number,
-      line: line.number,
-      at: order.now,
-      due,
-    }))
+    entries = purse.pay(edit purses, Bill { event: number, line: line.number, at: order.now, due })
+
+    // Without these, the proof of the last invariant takes a long search.
+    prove paid_for(entries, line.number) == due and paid_for(captures, line.number) == 0
+    prove every done in order.lines[..at] { paid_for(entries, done.number) == 0 }
+    captures.append(entries)
   }
 
   Shipment { number, shipped, captures }
+}
+
+// ## Proofs
+
+proof fn shipment_keeps_rules(order: Order, items: [Item], shipment: Shipment) {
+  require are_open(order, items) and shipment.number == order.shipment_count() + 1
+  require every row in shipment.shipped {
+    row.shipment == shipment.number and row.at == order.now and 1 <= row.line <= order.lines.size
+  }
+
+  require every entry in shipment.captures {
+    entry.event == shipment.number and entry.at == order.now
+  }
+
+  require rules.are_known(shipment.captures, order.lines, order.methods)
+  require every line in order.lines {
+    units_shipped(shipment.shipped, line.number) == units_asked(items, line.number)
+      and paid_for(shipment.captures, line.number)
+        == line.unit_price * units_asked(items, line.number)
+  }
+
+  require every method in order.methods {
+    paid_by(shipment.captures, method.number) <= spendable(order, method)
+  }
+
+  claim if items.size > 0 { admits_shipment(order, shipment) }
+
+  if items.size > 0 {
+    prove units_asked(items, order.lines[items[0].line - 1].number) > 0
+    prove shipment.shipped.size > 0
+    spec shipped = order.shipped + shipment.shipped
+    spec captures = order.captures + shipment.captures
+    prove every entry in shipment.captures { spendable(order, order.methods[entry.method - 1]) > 0 }
+    prove rules.is_shipped_and_funded(order.lines, shipped, captures)
+    prove rules.is_within_balances(order.methods, captures, order.refunds)
+    prove rules.is_captured_in_time(order.methods, captures)
+    prove rules.is_captured_once(order.methods, captures)
+    prove rules.is_refunded_within_funding(order.lines, order.methods, captures, order.refunds)
+    prove rules.is_numbered(shipped, captures, order.refunds)
+  }
 }

@@ -3,7 +3,7 @@ import ./samples { day, order_of, trail }
 // Ships these quantities of these lines, and returns the trail.
 fn send(edit order: Order, items: [(Int, Int)]) -> List<(Int, Int, Int)> {
   shipment = ship(order, items.map(((line, quantity)) => Item { line, quantity }))
-  order = shipment.applied_to(order)
+  order.add_shipment(shipment)
   trail(shipment.captures)
 }
 
@@ -28,9 +28,9 @@ test "a shipment that's a cent short is refused" {
 
 test "a hold can be captured until the moment that it expires" {
   var order = order_of([(50, 2)], [(:hold, 100, 1)])
-  order.now = day(1) - 1s
+  order.set_clock(day(1) - 1s)
   expect send(edit order, [(1, 1)]) == [(1, 1, 50)]
-  order.now = day(1)
+  order.set_clock(day(1))
   expect send(edit order, [(1, 1)]) fails :short(_)
 }
 

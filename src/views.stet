@@ -3,8 +3,7 @@ import json { Json }
 import server/row_ids { Id }
 import ./access { Orders }
 import ./coverage { Gap }
-import ./order { Entry, Kind, Line, Method, Order, line_total, method_total }
-import ./shipping { Shipment }
+import ./order { Entry, Kind, Line, Method, Order, Shipment, line_total, method_total }
 
 // ## Orders
 
