@@ -1,5 +1,5 @@
 // Which goods the money doesn't reach.
-import ./order { Order, Price, spendable, units_shipped }
+import ./order { Order, Price, spendable, units_shipped, usable }
 import ./purse { Cents }
 
 pub type Units = Int where 0 <= it <= 10_000
@@ -16,15 +16,67 @@ pub spec fn cost_of(goods: [Goods]) -> Int {
   goods.sum(each => each.unit_price * each.quantity)
 }
 
+// How much of this line's price the money doesn't reach, once the lines before it are paid for.
+spec fn lack(goods: [Goods], line: Int, funds: Int) -> Int {
+  require 1 <= line <= goods.size
+
+  max(cost_of(goods[..line]) - funds, 0) - max(cost_of(goods[..line - 1]) - funds, 0)
+}
+
+// The gap has just what its line lacks, and the fewest units that are worth that much.
+spec fn is_exact(gap: Gap, goods: [Goods], funds: Int) -> Bool {
+  goods.get(gap.line - 1) is some(each)
+    and gap.amount == lack(goods, gap.line, funds) > 0
+    and 1 <= gap.quantity <= each.quantity
+    and each.unit_price * (gap.quantity - 1) < gap.amount <= each.unit_price * gap.quantity
+}
+
+// Each line that lacks money is listed, once and in order, and no other is.
+pub spec fn lists_unfunded(gaps: [Gap], goods: [Goods], funds: Int) -> Bool {
+  (every gap in gaps { is_exact(gap, goods, funds) })
+    and (every at in 1..gaps.size { gaps[at - 1].line < gaps[at].line })
+    and every line in 1..=goods.size {
+      if lack(goods, line, funds) > 0 {
+        any gap in gaps { gap.line == line }
+      }
+    }
+}
+
+// The price of the units that are listed.
+pub spec fn listed_cost(gaps: [Gap], goods: [Goods]) -> Int {
+  gaps.sum(gap => (goods.get(gap.line - 1)?.unit_price else 0) * gap.quantity)
+}
+
+pub spec fn open_goods(order: Order) -> [Goods] {
+  order.lines.map(line => Goods {
+    line: line.number,
+    unit_price: line.unit_price,
+    quantity: line.quantity - units_shipped(order.shipped, line.number),
+  })
+}
+
 // The money goes to the goods in order, as it would if they all shipped together.
 pub fn gaps(goods: [Goods], funds: Cents) -> List<Gap> {
+  proved require every at, each in goods { each.line == at + 1 }
+  claim lists_unfunded(result, goods, funds)
   claim result.sum(gap => gap.amount) == max(cost_of(goods) - funds, 0)
   claim every gap in result { gap.amount > 0 }
+
+  // The harm: the units that aren't listed can't all be paid for.
+  claim cost_of(goods) - listed_cost(result, goods) <= funds
 
   var found = List<Gap>(), left: Cents = funds
   for at, each in goods {
     invariant left == max(funds - cost_of(goods[..at]), 0)
     invariant found.sum(gap => gap.amount) == max(cost_of(goods[..at]) - funds, 0)
+    invariant listed_cost(found, goods) >= found.sum(gap => gap.amount)
+    invariant every gap in found { gap.line <= at and is_exact(gap, goods, funds) }
+    invariant every i in 1..found.size { found[i - 1].line < found[i].line }
+    invariant every line in 1..=at {
+      if lack(goods, line, funds) > 0 {
+        any gap in found { gap.line == line }
+      }
+    }
 
     cost = each.unit_price * each.quantity
     covered = min(cost, left)
@@ -40,6 +92,8 @@ pub fn gaps(goods: [Goods], funds: Cents) -> List<Gap> {
 
 // The open goods that the order's holds and gift cards no longer cover.
 pub fn needs_hold(order: Order) -> List<Gap> {
+  claim lists_unfunded(result, open_goods(order), usable(order))
+  claim cost_of(open_goods(order)) - listed_cost(result, open_goods(order)) <= usable(order)
   claim result.sum(gap => gap.amount) == max(
     order.lines.sum(
       line => line.unit_price * (line.quantity - units_shipped(order.shipped, line.number))
@@ -49,6 +103,7 @@ pub fn needs_hold(order: Order) -> List<Gap> {
 
   var open = List<Goods>()
   for at, line in order.lines {
+    invariant open == open_goods(order)[..at]
     invariant cost_of(open) == order.lines[..at].sum(
       each => each.unit_price * (each.quantity - units_shipped(order.shipped, each.number))
     )

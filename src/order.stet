@@ -235,6 +235,8 @@ pub spec fn moved(entries: [Entry], line: Int, method: Int) -> Int {
 }
 
 pub spec fn units_shipped(shipped: [Shipped], line: Int) -> Int {
+  claim result >= 0
+
   shipped.sum(row => if row.line == line { row.quantity } else { 0 })
 }
 
@@ -248,3 +250,5 @@ pub spec fn spendable(order: Order, method: Method) -> Int {
     0
   }
 }
+
+pub spec fn usable(order: Order) -> Int { order.methods.sum(method => spendable(order, method)) }

@@ -3,7 +3,7 @@ import ./choice
 import ./coverage { Gap, Goods }
 import ./order {
   Entry, Line, Order, Quantity, Shipment, Shipped, admits_shipment, paid_by, paid_for, spendable,
-  units_shipped,
+  units_shipped, usable,
 }
 import ./purse { Bill, Purse, held_by }
 import ./rules
@@ -30,8 +30,35 @@ spec fn is_affordable(order: Order, items: [Item]) -> Bool {
     <= order.methods.sum(method => spendable(order, method))
 }
 
+pub spec fn asked_goods(order: Order, items: [Item]) -> [Goods] {
+  require are_open(order, items)
+
+  order.lines.map(line => {
+    Goods {
+      line: line.number,
+      unit_price: line.unit_price,
+      quantity: units_asked(items, line.number),
+    }
+  })
+}
+
 pub fn ship(order: Order, items: [Item]) -> Shipment {
   claim succeeds == (are_open(order, items) and is_affordable(order, items))
+
+  // A refusal says exactly which goods lack money, or else names a line that's at fault.
+  claim if fails :short(gaps) {
+    are_open(order, items)
+      and coverage.lists_unfunded(gaps, asked_goods(order, items), usable(order))
+  }
+
+  claim if fails :no_such_line(number) {
+    not (1 <= number <= order.lines.size) and any item in items { item.line == number }
+  }
+
+  claim if fails :not_open(number) {
+    order.lines.get(number - 1) is some(line)
+      and units_shipped(order.shipped, number) + units_asked(items, number) > line.quantity
+  }
 
   // Each line ships what was asked, and is funded to the cent.
   claim if succeeds {
@@ -109,6 +136,9 @@ pub fn ship(order: Order, items: [Item]) -> Shipment {
 }
 
 fn unfunded(order: Order, items: [Item]) -> List<Gap> {
+  proved require are_open(order, items)
+  claim coverage.lists_unfunded(result, asked_goods(order, items), usable(order))
+
   goods = order.lines.map(line => {
     Goods { line: line.number, unit_price: line.unit_price, quantity: quantity_of(items, line) }
   })

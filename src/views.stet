@@ -27,6 +27,8 @@ pub OrderView is row_ids.Searchable {
 }
 
 pub fn of_order(order: Order) -> OrderView {
+  claim shows(result.needs_hold, order, coverage.needs_hold(order))
+
   OrderView {
     id: Id<Orders>(order.id),
     now: order.now,
@@ -80,7 +82,19 @@ pub data Shortfall { amount: Int, lines: List<UnfundedLine> }
 pub data UnfundedLine is Json { line: Int, sku: Text, quantity: Int, amount: Int }
 pub UnfundedLine is row_ids.Searchable { skip sku }  // A line is never deleted.
 
+spec fn shows(shortfall: Shortfall, order: Order, gaps: [Gap]) -> Bool {
+  shortfall.amount == gaps.sum(gap => gap.amount)
+    and shortfall.lines.size == gaps.size
+    and every at, shown in shortfall.lines {
+      Gap { line: shown.line, quantity: shown.quantity, amount: shown.amount } == gaps[at]
+        and order.lines.get(shown.line - 1) is some(line)
+        and shown.sku == line.sku
+    }
+}
+
 fn of_gaps(order: Order, gaps: [Gap]) -> Shortfall {
+  claim shows(result, order, gaps)
+
   Shortfall {
     amount: gaps.sum(gap => gap.amount),
     lines: gaps.map(gap => {
@@ -98,6 +112,8 @@ fn of_gaps(order: Order, gaps: [Gap]) -> Shortfall {
 pub data Declined is Json { error: Literal, code: Literal, unfunded: Shortfall }
 
 pub fn declined(order: Order, gaps: [Gap]) -> Declined {
+  claim shows(result.unfunded, order, gaps)
+
   Declined {
     error: "The shipment can't be fully funded, so nothing was charged.",
     code: "insufficient_funds",
@@ -168,6 +184,8 @@ pub data Share { method: Int, amount: Int }
 
 // `order` is as it is after the shipment.
 pub fn of_shipment(order: Order, shipment: Shipment) -> ShipmentView {
+  claim shows(result.needs_hold, order, coverage.needs_hold(order))
+
   ShipmentView {
     shipment: shipment.number,
     at: order.now,
