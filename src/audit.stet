@@ -47,6 +47,8 @@ inline fn tally<T>(rows: [T], size: Size, key: fn(T) -> Int, amount: fn(T) -> In
 }
 
 fn is_shipped_and_funded(lines: Lines, shipped: [Shipped], captures: [Entry]) -> Bool {
+  proved require every row in shipped { 1 <= row.line <= lines.size }
+  proved require every entry in captures { 1 <= entry.line <= lines.size }
   claim result == rules.is_shipped_and_funded(lines, shipped, captures)
 
   units = tally(shipped, lines.size + 1, row => row.line, row => row.quantity)
@@ -58,6 +60,8 @@ fn is_shipped_and_funded(lines: Lines, shipped: [Shipped], captures: [Entry]) ->
 }
 
 fn is_within_balances(methods: Methods, captures: [Entry], refunds: [Entry]) -> Bool {
+  proved require every entry in captures { 1 <= entry.method <= methods.size }
+  proved require every entry in refunds { 1 <= entry.method <= methods.size }
   claim result == rules.is_within_balances(methods, captures, refunds)
 
   paid = tally(captures, methods.size + 1, entry => entry.method, entry => entry.amount)

@@ -1,13 +1,23 @@
 // Which methods a shipment takes its money from. This only puts the purses in an order, so a
 // mistake here could waste a hold, but couldn't overdraw one.
-import ./order { Method, Order }
+import ./order { Method, Order, max_methods, max_total }
 import ./purse { Purse }
 
 // Choosing among these is a subset-sum problem, and each one can double the search.
 pub const max_open_single_holds = 20
 
+spec fn can_pay(order: Order, purses: [Purse], cost: Int) -> Bool {
+  purses.size <= max_methods
+    and (every purse in purses {
+      1 <= purse.method <= order.methods.size and purse.cents <= max_total
+    })
+    and 0 <= cost <= purses.sum(purse => purse.cents)
+    and cost <= max_total
+}
+
 // Returns the purses in the order that they should be spent. They have to hold at least `cost`.
 pub fn arrange(order: Order, purses: [Purse], cost: Int) -> List<Purse> {
+  proved require can_pay(order, purses, cost)
   claim is_permutation(result, purses)
 
   by_expiry = purses.sorted_by(purse => urgency(order.method(purse.method)))
@@ -45,8 +55,15 @@ data Search { flexible: Int, spare: Int }
 data Pick { methods: List<Int>, lost: Int }
 
 fn choose_single_holds(order: Order, by_expiry: [Purse], cost: Int) -> List<Int> {
+  proved require can_pay(order, by_expiry, cost)
+
   var candidates = List<Candidate>(), flexible = 0
-  for purse in by_expiry {
+  for at, purse in by_expiry {
+    invariant 0 <= flexible <= at * max_total
+    invariant every each in candidates { 0 < each.cents <= max_total and each.flexible_before >= 0 }
+    invariant flexible + candidates.sum(each => each.cents)
+      == by_expiry[..at].sum(each => each.cents)
+
     if not is_single(order, purse) {
       flexible += purse.cents
     } else if purse.cents > 0 {
@@ -66,7 +83,15 @@ fn choose_single_holds(order: Order, by_expiry: [Purse], cost: Int) -> List<Int>
 // Returns the pick that loses least, and on a tie the one with the most urgent holds. Returns none
 // if these holds and the flexible money can't cover what's due.
 fn Search.best(self, candidates: [Candidate], due: Int) -> Pick? {
+  proved require -max_total <= due <= max_total
+    and @flexible >= 0
+    and 0 <= @spare <= max_methods * max_total
+  proved require every each in candidates {
+    0 < each.cents <= max_total and each.flexible_before >= 0
+  }
+
   claim terminates
+  claim if due <= @flexible + candidates.sum(each => each.cents) { result is not none }
 
   reached = candidates.first()?.flexible_before else @flexible
   if due <= reached { return Pick { methods: [], lost: max(-due - @spare, 0) } }

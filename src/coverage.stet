@@ -92,6 +92,8 @@ pub fn gaps(goods: [Goods], funds: Cents) -> List<Gap> {
 
 // The open goods that the order's holds and gift cards no longer cover.
 pub fn needs_hold(order: Order) -> List<Gap> {
+  claim never panics
+  claim terminates
   claim lists_unfunded(result, open_goods(order), usable(order))
   claim cost_of(open_goods(order)) - listed_cost(result, open_goods(order)) <= usable(order)
   claim result.sum(gap => gap.amount) == max(

@@ -6,7 +6,8 @@ import server/http { SignedIn }
 import server/row
 import ./access
 import ./order {
-  Entry, Line, Lines, Method, Order, Shipment, Shipped, admits_refund, admits_shipment, max_methods,
+  Entry, Line, Lines, Method, Methods, Order, Shipment, Shipped, admits_refund, admits_shipment,
+  max_methods,
 }
 
 data Header is Row { id: Int, clock: Moment }
@@ -14,15 +15,16 @@ data Header is Row { id: Int, clock: Moment }
 // Someone else's order gets 404, as if it didn't exist.
 pub fn load(edit tx: Tx, developer: SignedIn<Text>, id: Int) -> Order {
   header = error.found(tx.find<Header>(access.orders(developer), id))
+  lines =
+    tx.all<Line>("select * from {access.lines(developer)} where order_id = {id} order by number")
+  methods = tx.all<Method>(
+    "select * from {access.methods(developer)} where order_id = {id} order by number"
+  )
   Order.restore(
     id,
     now: header.clock,
-    lines: tx.all<Line>(
-      "select * from {access.lines(developer)} where order_id = {id} order by number"
-    ),
-    methods: tx.all<Method>(
-      "select * from {access.methods(developer)} where order_id = {id} order by number"
-    ),
+    lines: Lines.of(lines) else fail damaged(id),
+    methods: Methods.of(methods) else fail damaged(id),
     shipped: tx.all<Shipped>(
       "select * from {access.shipped(developer)} where order_id = {id} order by shipment, line"
     ),
@@ -32,8 +34,10 @@ pub fn load(edit tx: Tx, developer: SignedIn<Text>, id: Int) -> Order {
     refunds: tx.all<Entry>(
       "select * from {access.refunds(developer)} where order_id = {id} order by id"
     ),
-  ) else fail error.other("order {id}'s saved history breaks a rule")
+  ) else fail damaged(id)
 }
+
+fn damaged(id: Int) -> error.Error { error.other("order {id}'s saved history breaks a rule") }
 
 // Every write to an order needs one of these, so they take turns, and what a handler has checked
 // is still true when it commits. Each write is made to `order` too, so it has to keep the rules.

@@ -1,6 +1,8 @@
 // A sandbox in which developers rehearse orders that ship in pieces and are paid in several ways.
 // Any number of copies can share the database. NOTES.md lists the rules that must always hold.
 
+must only panic explicitly
+
 import cores
 import keys
 import settings

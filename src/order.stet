@@ -10,6 +10,7 @@ pub const max_shipments = 200
 pub const max_refunds = 500
 
 // With these limits an order's total is under 2^53, so any client's JSON reader keeps it exact.
+pub const max_total = 100_000_000_000_000
 pub type Price = Int where 0 <= it <= 100_000_000
 pub type Quantity = Int where 1 <= it <= 10_000
 pub type Amount = Int where 1 <= it <= 100_000_000_000_000
@@ -57,6 +58,12 @@ pub type Order {
 }
   claim rules.hold(@lines, @methods, @shipped, @captures, @refunds)
 
+  // These follow from the rules, and are why no sum of money overflows.
+  claim sum_of(@refunds) <= sum_of(@captures) <= max_total
+  claim every method in @methods {
+    paid_by(@refunds, method.number) <= paid_by(@captures, method.number)
+  }
+
   // Its clock never goes back, and nothing that has happened is changed or forgotten.
   claim every method {
     @now >= old @now
@@ -81,9 +88,11 @@ pub fn Order.restore(
   take captures: List<Entry>,
   take refunds: List<Entry>,
 ) -> Order? {
+  claim never panics
   claim (result is not none) == rules.hold(lines, methods, shipped, captures, refunds)
 
   if not audit.passes(lines, methods, shipped, captures, refunds) { return none }
+  proof rules.bound_the_totals(lines, methods, shipped, captures, refunds)
   Order { id, now, lines, methods, shipped, captures, refunds }
 }
 
@@ -107,6 +116,7 @@ pub fn Order.add_shipment(edit self, shipment: Shipment) {
 
   @shipped.extend(shipment.shipped)
   @captures.extend(shipment.captures)
+  proof rules.bound_the_totals(@lines, @methods, @shipped, @captures, @refunds)
 }
 
 pub fn Order.add_refund(edit self, entries: [Entry]) {
@@ -115,6 +125,7 @@ pub fn Order.add_refund(edit self, entries: [Entry]) {
   claim @refund_count() == (old self).refund_count() + 1
 
   @refunds.extend(entries)
+  proof rules.bound_the_totals(@lines, @methods, @shipped, @captures, @refunds)
 }
 
 // ## Reading an order
@@ -123,9 +134,16 @@ pub fn Order.total(self) -> Int { @lines.sum(line => line.unit_price * line.quan
 
 pub fn Method.has_expired(self, now: Moment) -> Bool { @expires_at is some(end) and now >= end }
 
-pub fn Order.line(self, number: Int) -> read Line { @lines[number - 1] }
+pub fn Order.line(self, number: Int) -> read Line {
+  require 1 <= number <= @lines.size
 
-pub fn Order.method(self, number: Int) -> read Method { @methods[number - 1] }
+  @lines[number - 1]
+}
+
+pub fn Order.method(self, number: Int) -> read Method {
+  if not (1 <= number <= @methods.size) { panic("the order has that method") }
+  @methods[number - 1]
+}
 
 pub fn Order.shipment_count(self) -> Int { @shipped.last()?.shipment else 0 }
 
@@ -137,15 +155,28 @@ pub fn Order.open_quantity(self, line: Line) -> Int {
   line.quantity - @shipped.sum(row => if row.line == line.number { row.quantity } else { 0 })
 }
 
-pub fn Order.open_value(self) -> Int { @lines.sum(line => line.unit_price * @open_quantity(line)) }
+pub fn Order.open_value(self) -> Int {
+  claim 0 <= result <= max_total
+
+  @lines.sum(line => line.unit_price * @open_quantity(line))
+}
 
 pub fn method_total(entries: [Entry], method: Int) -> Int {
+  proved require sum_of(entries) <= max_total
   claim result == paid_by(entries, method)
 
-  entries.sum(entry => if entry.method == method { entry.amount } else { 0 })
+  var total = 0
+  for at, entry in entries {
+    invariant total == paid_by(entries[..at], method) <= sum_of(entries[..at])
+
+    if entry.method == method { total += entry.amount }
+  }
+
+  total
 }
 
 pub fn line_total(entries: [Entry], line: Int) -> Int {
+  proved require sum_of(entries) <= max_total
   claim result == paid_for(entries, line)
 
   entries.sum(entry => if entry.line == line { entry.amount } else { 0 })
@@ -154,9 +185,14 @@ pub fn line_total(entries: [Entry], line: Int) -> Int {
 // What a shipment could take from all of the methods now.
 pub fn Order.funds(self) -> Int {
   claim result == @methods.sum(method => spendable(self, method))
+  claim 0 <= result <= max_methods * max_total
 
   var funds = 0
-  for method in @methods { funds += @available(method) }
+  for at, method in @methods {
+    invariant 0 <= funds <= at * max_total
+
+    funds += @available(method)
+  }
 
   funds
 }
@@ -164,6 +200,7 @@ pub fn Order.funds(self) -> Int {
 // What a shipment could take from this one.
 pub fn Order.available(self, method: Method) -> Int {
   claim result == spendable(self, method)
+  claim if @methods.has(method) { 0 <= result <= method.amount }
 
   if method.has_expired(@now) { 0 } else { @balance(method) }
 }
@@ -216,8 +253,10 @@ pub spec fn admits_refund(order: Order, entries: [Entry]) -> Bool {
     )
 }
 
+pub spec fn sum_of(entries: [Entry]) -> Int { entries.sum(entry => entry.amount) }
+
 pub spec fn paid_by(entries: [Entry], method: Int) -> Int {
-  claim result >= 0
+  claim 0 <= result <= sum_of(entries)
   claim every entry in entries {
     if entry.method == method { result > 0 }
   }
@@ -226,11 +265,15 @@ pub spec fn paid_by(entries: [Entry], method: Int) -> Int {
 }
 
 pub spec fn paid_for(entries: [Entry], line: Int) -> Int {
+  claim 0 <= result <= sum_of(entries)
+
   entries.sum(entry => if entry.line == line { entry.amount } else { 0 })
 }
 
 // How much has moved between this line and this method.
 pub spec fn moved(entries: [Entry], line: Int, method: Int) -> Int {
+  claim 0 <= result <= sum_of(entries)
+
   entries.sum(entry => if entry.line == line and entry.method == method { entry.amount } else { 0 })
 }
 

@@ -1,5 +1,5 @@
 // Paying a bill from several purses in turn. This is the only code that makes a trail's entries.
-import ./order { Entry, paid_by }
+import ./order { Entry, max_total, paid_by }
 
 pub type Cents = Int where it >= 0
 
@@ -18,6 +18,7 @@ pub spec fn held_by(purses: [Purse], method: Int) -> Int {
 // Empties each purse before it takes from the next.
 pub fn pay(edit purses: List<Purse>, bill: Bill) -> List<Entry> {
   proved require bill.due <= purses.sum(purse => purse.cents)
+  proved require bill.due <= max_total
   claim result.sum(entry => entry.amount) == bill.due
   claim purses.sum(purse => purse.cents) == (old purses).sum(purse => purse.cents) - bill.due
   claim every method: Int {

@@ -1,5 +1,5 @@
 // Sending money back to the methods that funded a line.
-import ./order { Amount, Entry, Order, admits_refund, moved, paid_by }
+import ./order { Amount, Entry, Order, admits_refund, max_total, moved, paid_by, sum_of }
 import ./purse { Bill, Purse, held_by }
 import ./rules
 
@@ -12,6 +12,7 @@ spec fn owed(order: Order, line: Int, method: Int) -> Int {
 
 // Returns the entries that the refund adds to the order. The method that paid last is repaid first.
 pub fn refund(order: Order, line: Int, amount: Amount) -> List<Entry> {
+  claim never panics
   claim succeeds
     == (1 <= line <= order.lines.size
       and amount <= order.methods.sum(method => owed(order, line, method.number)))
@@ -50,6 +51,8 @@ pub fn refund(order: Order, line: Int, amount: Amount) -> List<Entry> {
 
 // What each method has given for this line, and not yet had back.
 fn purses_of(order: Order, line: Int) -> List<Purse> {
+  proved require 1 <= line <= order.lines.size
+  claim result.size == order.methods.size and every purse in result { purse.cents <= max_total }
   claim result.sum(purse => purse.cents)
     == order.methods.sum(method => owed(order, line, method.number))
   claim every number: Int {
@@ -70,6 +73,7 @@ fn purses_of(order: Order, line: Int) -> List<Purse> {
 }
 
 fn total(entries: [Entry], line: Int, method: Int) -> Int {
+  proved require sum_of(entries) <= max_total
   claim result == moved(entries, line, method)
 
   entries.sum(entry => if entry.line == line and entry.method == method { entry.amount } else { 0 })

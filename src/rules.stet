@@ -1,5 +1,8 @@
 // What has to be true of an order's whole history, however many shipments and refunds it has had.
-import ./order { Entry, Line, Method, Shipped, moved, paid_by, paid_for, units_shipped }
+import ./order {
+  Entry, Line, Method, Shipped, max_lines, max_total, moved, paid_by, paid_for, sum_of,
+  units_shipped,
+}
 
 pub spec fn hold(
   lines: [Line],
@@ -82,4 +85,77 @@ pub spec fn is_numbered(shipped: [Shipped], captures: [Entry], refunds: [Entry])
     and (every row in shipped { 1 <= row.shipment <= last_shipment })
     and (every entry in captures { 1 <= entry.event <= last_shipment })
     and (every entry in refunds { 1 <= entry.event <= last_refund })
+}
+
+// ## What follows from them
+
+// No method has had back more than it paid, and all that's been paid is within the largest order.
+pub proof fn bound_the_totals(
+  lines: [Line],
+  methods: [Method],
+  shipped: [Shipped],
+  captures: [Entry],
+  refunds: [Entry],
+) {
+  require lines.size <= max_lines and every at, line in lines { line.number == at + 1 }
+  require hold(lines, methods, shipped, captures, refunds)
+  claim every method in 1..=methods.size { paid_by(refunds, method) <= paid_by(captures, method) }
+  claim sum_of(refunds) <= sum_of(captures) <= max_total
+
+  spec line_numbers = range_list(1, lines.size + 1)
+  prove every method in 1..=methods.size {
+    paid_by(refunds, method) <= paid_by(captures, method)
+  } by {
+    sum_by_key(
+      refunds,
+      lines.size,
+      entry => entry.line,
+      entry => if entry.method == method { entry.amount } else { 0 },
+    )
+    sum_by_key(
+      captures,
+      lines.size,
+      entry => entry.line,
+      entry => if entry.method == method { entry.amount } else { 0 },
+    )
+    prove paid_by(refunds, method) == line_numbers.sum(line => moved(refunds, line, method))
+    prove paid_by(captures, method) == line_numbers.sum(line => moved(captures, line, method))
+  }
+
+  sum_by_key(refunds, methods.size, entry => entry.method, entry => entry.amount)
+  sum_by_key(captures, methods.size, entry => entry.method, entry => entry.amount)
+  sum_by_key(captures, lines.size, entry => entry.line, entry => entry.amount)
+  prove every line in 1..=lines.size { paid_for(captures, line) <= 1_000_000_000_000 } by {
+    prove lines[line - 1].number == line
+  }
+
+  sum_bounds(line_numbers, line => paid_for(captures, line), 0, 1_000_000_000_000)
+}
+
+// A sum can be added up one key at a time.
+proof fn sum_by_key(entries: [Entry], last: Int, key: fn(Entry) -> Int, term: fn(Entry) -> Int) {
+  require every entry in entries { 1 <= key(entry) <= last }
+  claim entries.sum(term)
+    == range_list(1, last + 1)
+      .sum(each => entries.sum(entry => if key(entry) == each { term(entry) } else { 0 }))
+
+  prove every entry in entries {
+    term(entry)
+      == range_list(1, last + 1).sum(each => if key(entry) == each { term(entry) } else { 0 })
+  } by {
+    sum_differs_at(
+      range_list(1, last + 1),
+      key(entry) - 1,
+      each => if key(entry) == each { term(entry) } else { 0 },
+      _ => 0,
+    )
+  }
+
+  sum_by_rows_or_columns(
+    entries,
+    range_list(1, last + 1),
+    (entry, each) => if key(entry) == each { term(entry) } else { 0 },
+    term,
+    each => entries.sum(entry => if key(entry) == each { term(entry) } else { 0 }),
+  )
 }

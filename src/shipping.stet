@@ -2,8 +2,8 @@
 import ./choice
 import ./coverage { Gap, Goods }
 import ./order {
-  Entry, Line, Order, Quantity, Shipment, Shipped, admits_shipment, paid_by, paid_for, spendable,
-  units_shipped, usable,
+  Entry, Line, Order, Quantity, Shipment, Shipped, admits_shipment, max_total, paid_by, paid_for,
+  spendable, units_shipped, usable,
 }
 import ./purse { Bill, Purse, held_by }
 import ./rules
@@ -25,9 +25,14 @@ spec fn are_open(order: Order, items: [Item]) -> Bool {
   }
 }
 
-spec fn is_affordable(order: Order, items: [Item]) -> Bool {
+spec fn cost_of(order: Order, items: [Item]) -> Int {
+  claim if are_open(order, items) { 0 <= result <= max_total }
+
   order.lines.sum(line => line.unit_price * units_asked(items, line.number))
-    <= order.methods.sum(method => spendable(order, method))
+}
+
+spec fn is_affordable(order: Order, items: [Item]) -> Bool {
+  cost_of(order, items) <= usable(order)
 }
 
 pub spec fn asked_goods(order: Order, items: [Item]) -> [Goods] {
@@ -43,12 +48,17 @@ pub spec fn asked_goods(order: Order, items: [Item]) -> [Goods] {
 }
 
 pub fn ship(order: Order, items: [Item]) -> Shipment {
+  claim never panics except ["deep recursion"]
   claim succeeds == (are_open(order, items) and is_affordable(order, items))
 
   // A refusal says exactly which goods lack money, or else names a line that's at fault.
   claim if fails :short(gaps) {
     are_open(order, items)
       and coverage.lists_unfunded(gaps, asked_goods(order, items), usable(order))
+  }
+
+  claim if fails :short(gaps) {
+    gaps.sum(gap => gap.amount) == cost_of(order, items) - usable(order)
   }
 
   claim if fails :no_such_line(number) {
@@ -126,7 +136,7 @@ pub fn ship(order: Order, items: [Item]) -> Shipment {
   }
 
   check_open(order, items)
-  cost = order.lines.sum(line => line.unit_price * quantity_of(items, line))
+  cost = price_of(order, items)
   if cost > order.funds() { fail Refusal.short(unfunded(order, items)) }
   purses = purses_of(order)
   shipment = fund(order, items, choice.arrange(order, purses, cost))
@@ -138,6 +148,7 @@ pub fn ship(order: Order, items: [Item]) -> Shipment {
 fn unfunded(order: Order, items: [Item]) -> List<Gap> {
   proved require are_open(order, items)
   claim coverage.lists_unfunded(result, asked_goods(order, items), usable(order))
+  claim result.sum(gap => gap.amount) == max(cost_of(order, items) - usable(order), 0)
 
   goods = order.lines.map(line => {
     Goods { line: line.number, unit_price: line.unit_price, quantity: quantity_of(items, line) }
@@ -150,6 +161,22 @@ fn quantity_of(items: [Item], line: Line) -> Int {
   claim result == units_asked(items, line.number)
 
   items.sum(item => if item.line == line.number { item.quantity } else { 0 })
+}
+
+fn price_of(order: Order, items: [Item]) -> Int {
+  proved require are_open(order, items)
+  claim result == cost_of(order, items)
+
+  var cost = 0
+  for at, line in order.lines {
+    invariant cost <= at * 1_000_000_000_000
+    invariant cost
+      == order.lines[..at].sum(each => each.unit_price * units_asked(items, each.number))
+
+    cost += line.unit_price * quantity_of(items, line)
+  }
+
+  cost
 }
 
 fn check_open(order: Order, items: [Item]) {
@@ -165,6 +192,11 @@ fn check_open(order: Order, items: [Item]) {
 }
 
 fn purses_of(order: Order) -> List<Purse> {
+  claim result.size == order.methods.size
+  claim every purse in result {
+    1 <= purse.method <= order.methods.size and purse.cents <= max_total
+  }
+
   claim result.sum(purse => purse.cents) == order.methods.sum(method => spendable(order, method))
   claim every number: Int {
     held_by(result, number)
@@ -185,6 +217,7 @@ fn purses_of(order: Order) -> List<Purse> {
 
 // Pays for the lines in order.
 fn fund(order: Order, items: [Item], take purses: List<Purse>) -> Shipment {
+  proved require are_open(order, items)
   proved require order.lines.sum(line => line.unit_price * units_asked(items, line.number))
     <= purses.sum(purse => purse.cents)
   claim every line in order.lines {

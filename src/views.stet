@@ -3,7 +3,9 @@ import json { Json }
 import server/row_ids { Id }
 import ./access { Orders }
 import ./coverage { Gap }
-import ./order { Entry, Kind, Line, Method, Order, Shipment, line_total, method_total }
+import ./order {
+  Entry, Kind, Line, Method, Order, Shipment, line_total, max_total, method_total, sum_of,
+}
 
 // ## Orders
 
@@ -27,6 +29,7 @@ pub OrderView is row_ids.Searchable {
 }
 
 pub fn of_order(order: Order) -> OrderView {
+  claim never panics
   claim shows(result.needs_hold, order, coverage.needs_hold(order))
 
   OrderView {
@@ -41,7 +44,11 @@ pub fn of_order(order: Order) -> OrderView {
   }
 }
 
-fn total(entries: [Entry]) -> Int { entries.sum(entry => entry.amount) }
+fn total(entries: [Entry]) -> Int {
+  proved require sum_of(entries) <= max_total
+
+  entries.sum(entry => entry.amount)
+}
 
 pub data LineView {
   line: Int,
@@ -92,7 +99,13 @@ spec fn shows(shortfall: Shortfall, order: Order, gaps: [Gap]) -> Bool {
     }
 }
 
+spec fn can_show(order: Order, gaps: [Gap]) -> Bool {
+  (every gap in gaps { 1 <= gap.line <= order.lines.size and gap.amount > 0 })
+    and gaps.sum(gap => gap.amount) <= max_total
+}
+
 fn of_gaps(order: Order, gaps: [Gap]) -> Shortfall {
+  proved require can_show(order, gaps)
   claim shows(result, order, gaps)
 
   Shortfall {
@@ -112,6 +125,8 @@ fn of_gaps(order: Order, gaps: [Gap]) -> Shortfall {
 pub data Declined is Json { error: Literal, code: Literal, unfunded: Shortfall }
 
 pub fn declined(order: Order, gaps: [Gap]) -> Declined {
+  proved require can_show(order, gaps)
+  claim never panics
   claim shows(result.unfunded, order, gaps)
 
   Declined {
@@ -142,6 +157,8 @@ pub MethodView is Json { writes_null = true }
 pub MethodView is row_ids.Searchable { skip label }  // A method is never deleted.
 
 pub fn of_method(order: Order, method: Method) -> MethodView {
+  claim never panics
+
   available = order.available(method)
   captured = method_total(order.captures, method.number)
   refunded = method_total(order.refunds, method.number)
@@ -184,20 +201,26 @@ pub data Share { method: Int, amount: Int }
 
 // `order` is as it is after the shipment.
 pub fn of_shipment(order: Order, shipment: Shipment) -> ShipmentView {
+  proved require sum_of(shipment.captures) <= max_total
+  claim never panics
   claim shows(result.needs_hold, order, coverage.needs_hold(order))
+
+  var captures = List<Capture>()
+  for method in order.methods {
+    if of_capture(method, shipment) is some(capture) { captures.push(capture) }
+  }
 
   ShipmentView {
     shipment: shipment.number,
     at: order.now,
     amount: total(shipment.captures),
-    captures: order.methods.filter_map(method => of_capture(method, shipment)),
+    captures,
     lines: shipment.shipped.map(row => {
-      entries = shipment.captures.filter(entry => entry.line == row.line)
       ShippedLine {
         line: row.line,
         quantity: row.quantity,
-        amount: total(entries),
-        funding: shares(entries),
+        amount: line_total(shipment.captures, row.line),
+        funding: shares(shipment.captures.filter(entry => entry.line == row.line)),
       }
     }),
     needs_hold: of_gaps(order, coverage.needs_hold(order)),
@@ -205,6 +228,8 @@ pub fn of_shipment(order: Order, shipment: Shipment) -> ShipmentView {
 }
 
 fn of_capture(method: Method, shipment: Shipment) -> Capture? {
+  proved require sum_of(shipment.captures) <= max_total
+
   amount = method_total(shipment.captures, method.number)
   if amount == 0 { return none }
   released = if method.kind == :single_capture_hold { method.amount - amount } else { 0 }
@@ -226,6 +251,9 @@ pub data RefundView is Json {
 }
 
 pub fn of_refund(entries: [Entry]) -> RefundView {
+  proved require entries.size > 0 and sum_of(entries) <= max_total
+  claim never panics
+
   first = entries.first() else panic("a refund is for at least a cent")
   RefundView {
     refund: first.event,
