@@ -15,11 +15,42 @@ pub spec fn held_by(purses: [Purse], method: Int) -> Int {
   purses.sum(purse => if purse.method == method { purse.cents } else { 0 })
 }
 
+pub spec fn are_distinct(purses: [Purse]) -> Bool {
+  every later in 0..purses.size {
+    every at in 0..later { purses[at].method != purses[later].method }
+  }
+}
+
+// They're the same purses, and none has been touched while an earlier one has money left.
+pub spec fn are_spent_in_turn(before: [Purse], after: [Purse]) -> Bool {
+  before.size == after.size
+    and (every at, purse in after {
+      purse.method == before[at].method and purse.cents <= before[at].cents
+    })
+    and every later in 0..after.size {
+      every at in 0..later {
+        after[later].cents == before[later].cents or after[at].cents == 0
+      }
+    }
+}
+
+// The same, told from the entries: a purse only pays once each earlier one has paid all that it
+// had.
+pub spec fn pay_in_turn(purses: [Purse], entries: [Entry]) -> Bool {
+  every later in 0..purses.size {
+    every at in 0..later {
+      paid_by(entries, purses[later].method) == 0
+        or paid_by(entries, purses[at].method) == held_by(purses, purses[at].method)
+    }
+  }
+}
+
 // Empties each purse before it takes from the next.
 pub fn pay(edit purses: List<Purse>, bill: Bill) -> List<Entry> {
   proved require bill.due <= purses.sum(purse => purse.cents)
   proved require bill.due <= max_total
   claim result.sum(entry => entry.amount) == bill.due
+  claim are_spent_in_turn(old purses, purses)
   claim purses.sum(purse => purse.cents) == (old purses).sum(purse => purse.cents) - bill.due
   claim every method: Int {
     held_by(purses, method) + paid_by(result, method) == held_by(old purses, method)
@@ -32,6 +63,9 @@ pub fn pay(edit purses: List<Purse>, bill: Bill) -> List<Entry> {
   var entries = List<Entry>(), due: Int = bill.due
   for at in 0..purses.size {
     invariant 0 <= due <= purses[at..].sum(purse => purse.cents)
+    invariant are_spent_in_turn(old purses, purses)
+    invariant every done in 0..at { due == 0 or purses[done].cents == 0 }
+    invariant every rest in at..purses.size { purses[rest].cents == (old purses)[rest].cents }
     invariant entries.sum(entry => entry.amount) == bill.due - due
     invariant purses.sum(purse => purse.cents) + bill.due - due
       == (old purses).sum(purse => purse.cents)
@@ -55,6 +89,35 @@ pub fn pay(edit purses: List<Purse>, bill: Bill) -> List<Entry> {
   }
 
   entries
+}
+
+pub proof fn entries_are_in_turn(before: [Purse], after: [Purse], entries: [Entry]) {
+  require are_distinct(before) and are_spent_in_turn(before, after)
+  require every method: Int {
+    held_by(after, method) + paid_by(entries, method) == held_by(before, method)
+  }
+
+  claim pay_in_turn(before, entries)
+
+  prove every at in 0..before.size {
+    held_by(before, before[at].method) == before[at].cents
+      and held_by(after, before[at].method) == after[at].cents
+  } by {
+    holds_its_own(before, at)
+    holds_its_own(after, at)
+  }
+}
+
+proof fn holds_its_own(purses: [Purse], at: Int) {
+  require are_distinct(purses) and 0 <= at < purses.size
+  claim held_by(purses, purses[at].method) == purses[at].cents
+
+  sum_differs_at(
+    purses,
+    at,
+    purse => if purse.method == purses[at].method { purse.cents } else { 0 },
+    _ => 0,
+  )
 }
 
 test "a bill empties each purse before the next, and skips an empty one" {
