@@ -15,12 +15,42 @@ spec fn can_pay(order: Order, purses: [Purse], cost: Int) -> Bool {
     and cost <= max_total
 }
 
+// The first expires sooner. Or they tie, and it's a hold before a gift card, or else the older.
+// Neither is a single-capture hold, since those may be moved up or passed over.
+pub spec fn goes_before(first: Method, second: Method) -> Bool {
+  expires_sooner =
+    first.expires_at is some(end) and not (second.expires_at is some(other) and other <= end)
+  wins_tie = if first.kind == second.kind {
+    first.number < second.number
+  } else {
+    first.kind == :hold
+  }
+
+  first.kind != :single_capture_hold
+    and second.kind != :single_capture_hold
+    and (expires_sooner or (first.expires_at == second.expires_at and wins_tie))
+}
+
+pub spec fn is_in_order(order: Order, purses: [Purse]) -> Bool {
+  (every purse in purses { 1 <= purse.method <= order.methods.size })
+    and every later in 0..purses.size {
+      every at in 0..later {
+        not goes_before(
+          order.methods[purses[later].method - 1],
+          order.methods[purses[at].method - 1],
+        )
+      }
+    }
+}
+
 // Returns the purses in the order that they should be spent. They have to hold at least `cost`.
 pub fn arrange(order: Order, purses: [Purse], cost: Int) -> List<Purse> {
   proved require can_pay(order, purses, cost)
   claim is_permutation(result, purses)
+  claim is_in_order(order, result)
 
   by_expiry = purses.sorted_by(purse => urgency(order.method(purse.method)))
+  prove is_in_order(order, by_expiry)
   chosen = choose_single_holds(order, by_expiry, cost)
 
   // The chosen ones go first, since whatever is left in them is lost. The sort is stable.
@@ -56,9 +86,14 @@ data Pick { methods: List<Int>, lost: Int }
 
 fn choose_single_holds(order: Order, by_expiry: [Purse], cost: Int) -> List<Int> {
   proved require can_pay(order, by_expiry, cost)
+  claim every number in result { order.methods.get(number - 1)?.kind == :single_capture_hold }
 
   var candidates = List<Candidate>(), flexible = 0
   for at, purse in by_expiry {
+    invariant every each in candidates {
+      order.methods.get(each.method - 1)?.kind == :single_capture_hold
+    }
+
     invariant 0 <= flexible <= at * max_total
     invariant every each in candidates { 0 < each.cents <= max_total and each.flexible_before >= 0 }
     invariant flexible + candidates.sum(each => each.cents)
@@ -91,6 +126,12 @@ fn Search.best(self, candidates: [Candidate], due: Int) -> Pick? {
   }
 
   claim terminates
+  claim if result is some(pick) {
+    every number in pick.methods {
+      any each in candidates { each.method == number }
+    }
+  }
+
   claim if due <= @flexible + candidates.sum(each => each.cents) { result is not none }
 
   reached = candidates.first()?.flexible_before else @flexible

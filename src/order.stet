@@ -157,6 +157,8 @@ pub fn Order.open_quantity(self, line: Line) -> Int {
 
 pub fn Order.open_value(self) -> Int {
   claim 0 <= result <= max_total
+  claim result
+    == @lines.sum(line => line.unit_price * (line.quantity - units_shipped(@shipped, line.number)))
 
   @lines.sum(line => line.unit_price * @open_quantity(line))
 }

@@ -129,6 +129,17 @@ pub fn ship(order: Order, items: [Item]) -> Shipment {
     }
   }
 
+  // A method pays nothing until each that goes before it has paid all that it can.
+  claim if succeeds {
+    every first in order.methods {
+      every second in order.methods {
+        if choice.goes_before(first, second) and paid_by(result.captures, second.number) > 0 {
+          paid_by(result.captures, first.number) == spendable(order, first)
+        }
+      }
+    }
+  }
+
   // The order still keeps every rule once the shipment is added, and its number is new.
   claim if succeeds and items.size > 0 { admits_shipment(order, result) }
   claim if succeeds {
@@ -139,7 +150,16 @@ pub fn ship(order: Order, items: [Item]) -> Shipment {
   cost = price_of(order, items)
   if cost > order.funds() { fail Refusal.short(unfunded(order, items)) }
   purses = purses_of(order)
-  shipment = fund(order, items, choice.arrange(order, purses, cost))
+  queue = choice.arrange(order, purses, cost)
+  prove every method in 1..=order.methods.size {
+    any each in queue { each.method == method }
+  } by {
+    prove purses[method - 1].method == method
+  }
+
+  spec arranged = queue
+  shipment = fund(order, items, queue)
+  proof urgent_money_goes_first(order, arranged, shipment.captures)
   prove every entry in shipment.captures { held_by(purses, entry.method) > 0 }
   proof shipment_keeps_rules(order, items, shipment)
   shipment
@@ -193,9 +213,7 @@ fn check_open(order: Order, items: [Item]) {
 
 fn purses_of(order: Order) -> List<Purse> {
   claim result.size == order.methods.size
-  claim every purse in result {
-    1 <= purse.method <= order.methods.size and purse.cents <= max_total
-  }
+  claim every at, purse in result { purse.method == at + 1 and purse.cents <= max_total }
 
   claim result.sum(purse => purse.cents) == order.methods.sum(method => spendable(order, method))
   claim every number: Int {
@@ -226,6 +244,8 @@ fn fund(order: Order, items: [Item], take purses: List<Purse>) -> Shipment {
         == line.unit_price * units_asked(items, line.number)
   }
 
+  proved require purse.are_distinct(purses)
+  claim purse.pay_in_turn(old purses, result.captures)
   claim result.number == order.shipment_count() + 1
   claim every row in result.shipped {
     row.shipment == result.number and row.at == order.now and 1 <= row.line <= order.lines.size
@@ -244,6 +264,7 @@ fn fund(order: Order, items: [Item], take purses: List<Purse>) -> Shipment {
   for at, line in order.lines {
     invariant order.lines[at..].sum(each => each.unit_price * units_asked(items, each.number))
       <= purses.sum(purse => purse.cents)
+    invariant purse.are_spent_in_turn(old purses, purses)
     invariant every method: Int {
       held_by(purses, method) + paid_by(captures, method) == held_by(old purses, method)
     }
@@ -273,10 +294,32 @@ fn fund(order: Order, items: [Item], take purses: List<Purse>) -> Shipment {
     captures.append(entries)
   }
 
+  proof purse.entries_are_in_turn(old purses, purses, captures)
   Shipment { number, shipped, captures }
 }
 
 // ## Proofs
+
+proof fn urgent_money_goes_first(order: Order, queue: [Purse], captures: [Entry]) {
+  require choice.is_in_order(order, queue) and purse.pay_in_turn(queue, captures)
+  require every method in 1..=order.methods.size {
+    any each in queue { each.method == method }
+  }
+
+  claim every first in order.methods {
+    every second in order.methods {
+      if choice.goes_before(first, second) and paid_by(captures, second.number) > 0 {
+        paid_by(captures, first.number) == held_by(queue, first.number)
+      }
+    }
+  } by {
+    at = queue.find_where(each => each.method == first.number) else 0
+    later = queue.find_where(each => each.method == second.number) else 0
+    prove 1 <= first.number <= order.methods.size and 1 <= second.number <= order.methods.size
+    prove queue[at].method == first.number and queue[later].method == second.number
+    prove at < later
+  }
+}
 
 proof fn shipment_keeps_rules(order: Order, items: [Item], shipment: Shipment) {
   require are_open(order, items) and shipment.number == order.shipment_count() + 1
