@@ -163,5 +163,15 @@ pub Migrations is db.Schema {
           where c.order_id = method.order_id and c.method = method.number)
         """,
     ),
+
+    // Expiry and refunds are only checked as rows are added, so what they rest on mustn't change.
+    db_rules.on_update("line_is_final", "line", "false"),
+    db_rules.on_update("method_is_final", "method", "false"),
+    db_rules.on_update("shipped_is_final", "shipped", "false"),
+    db_rules.on_update("capture_is_final", "capture", "false"),
+    db_rules.on_update("refund_is_final", "refund", "false"),
+    db_rules.on_delete("shipped_is_kept", "shipped", "false"),
+    db_rules.on_delete("capture_is_kept", "capture", "false"),
+    db_rules.on_delete("refund_is_kept", "refund", "false"),
   ]
 }

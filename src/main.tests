@@ -2,6 +2,7 @@
 import json
 import keys { FakeKeys }
 import random
+import sql
 import tasks
 import server/access_test { Customer }
 import server/db { Schema }
@@ -469,6 +470,40 @@ test "the database itself refuses a refund beyond a method's part, or spending a
     expect not is_forged_refund_saved(1, 7)
     expect is_forged_refund_saved(1, 6)
     expect not is_forgery_saved(1, 1, 10) and not is_forgery_saved(1, 2, 10)
+  })
+}
+
+fn is_edit_saved(statements: [sql.Statement]) -> Bool {
+  with db.Pool = db.new_pool(), Db = test_db.of_scene() {
+    db.transaction(tx => for statement in statements { tx.execute(statement) }) catch _ {
+      return false
+    }
+  }
+
+  true
+}
+
+test "the database itself refuses to rewrite an order's history, or to turn back its clock" {
+  with_server(() => {
+    order = new_order(admin(), [(10, 2), (0, 1)])
+    _ = (order.hold(99), order.hold(99), order.ship([(1, 1), (2, 1)]), order.refund(1, 4))
+    expect not is_edit_saved(["update line set quantity = 3"])
+    expect not is_edit_saved(["update method set expires_at = expires_at - interval '1 day'"])
+    expect not is_edit_saved(["update shipped set at = at + interval '1 day'"])
+    expect not is_edit_saved(["update capture set method = 2"])
+    expect not is_edit_saved(["update refund set amount = 11"])
+    expect not is_edit_saved(["delete from shipped where line = 2"])
+    expect not is_edit_saved(["delete from refund"])
+    expect not is_edit_saved([
+      "delete from capture",
+      """
+        insert into capture (order_id, event, line, method, amount, at)
+        select id, 1, 1, 2, 10, clock from orders
+        """,
+    ])
+
+    expect not is_edit_saved(["update orders set clock = clock - interval '1 second'"])
+    expect is_edit_saved(["update orders set clock = clock + interval '1 second'"])
   })
 }
 
