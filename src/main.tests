@@ -8,6 +8,7 @@ import server/access_test { Customer }
 import server/db { Schema }
 import server/scenarios { Reply, TestClient, anonymous, as_user, wait }
 import server/test_db
+import server/two_worlds
 
 with scenarios
 
@@ -325,6 +326,56 @@ test "refunds that race can't return more than the line was given" {
     _ = (order.hold(30), order.gift_card(20), order.ship([(1, 1)]))
     expect tasks.map_index(4, _ => order.refund(1, 20).status()).sorted() == [201, 201, 409, 409]
     expect order.get().int_at("refunded") == 40
+  })
+}
+
+// ## Races between different routes
+
+test "a shipment that races its hold's expiry is captured in time, or refused" {
+  with_server(() => {
+    order = new_order(admin(), [(30, 1)])
+    start = order.get().text_at("now")
+    _ = order.hold(30, 60)
+    replies = simulate(only: [], () => {
+      tasks.map_index(2, at => if at == 0 { order.ship([(1, 1)]) } else { order.advance(60) })
+    })
+
+    shown = order.get()
+    expect replies[1].body == shown.body
+    if replies[0].status() == 201 {
+      expect shown.text_at("lines.0.funding.0.at") == start
+    } else {
+      expect replies[0].status() == 402 and shown.int_at("methods.0.released") == 30
+    }
+  })
+}
+
+test "holds that race get their own numbers, a gift card is added once, and advances add up" {
+  with_server(() => {
+    order = new_order(admin(), [(100, 1)])
+    _ = (order.hold(1, 3), order.hold(1, 4))
+    expect tasks.map_index(3, _ => order.hold(10).int_at("method")).sorted() == [3, 4, 5]
+    expect tasks.map_index(3, _ => order.gift_card(20).status()).sorted() == [201, 409, 409]
+    expect tasks.map_index(3, _ => order.advance(1).status()) == [200, 200, 200]
+    expect order.get().int_at("needs_hold.amount") == 49
+  })
+}
+
+test "shipments that race a refund to a gift card spend it at most once" {
+  with_server(() => {
+    order = new_order(admin(), [(30, 3)])
+    _ = (order.gift_card(30), order.ship([(1, 1)]))
+    statuses = simulate(only: [], () => tasks.map_index(3, at => {
+      if at == 0 { order.refund(1, 30).status() } else { order.ship([(1, 1)]).status() }
+    }))
+
+    expect [[201, 201, 402], [201, 402, 201], [201, 402, 402]].has([
+      statuses[0],
+      statuses[1],
+      statuses[2],
+    ])
+    spent = 30 * statuses[1..].count(status => status == 201)
+    expect order.get().int_at("methods.0.available") == 30 - spent
   })
 }
 
@@ -709,4 +760,24 @@ test "each route keeps developers apart" {
   access_test.run(with_server, set_up_developer, [
     :untested("/developers/*"),  // Only the admin can call these.
   ])
+}
+
+// An order's id comes from one counter, so the order exists in both worlds.
+test "a developer can't tell what has happened to another's order" {
+  set_time_limit(5m)
+  two_worlds.run(with_server, worlds => {
+    (ann, bo) = (add_developer("ann"), add_developer("bo"))
+    (hers, his) = (new_order(ann, [(100, 5), (7, 1)]), new_order(bo, [(100, 5)]))
+    _ = his.hold(300)
+    _ = worlds.secretly(owner: ann, outsiders: [bo, admin(), anonymous()], () => {
+      _ = (hers.gift_card(60), hers.with_key("k").hold(500), hers.ship([(1, 5)]))
+      _ = hers.refund(1, 30)
+      hers.advance(60)
+    })
+
+    // These would succeed on her order in one world, and fail in the other.
+    intruder = Rehearsal { client: bo, path: hers.path }
+    _ = (intruder.gift_card(60), intruder.ship([(2, 1)]), intruder.refund(1, 1))
+    _ = (his.with_key("k").gift_card(60), his.ship([(1, 1)]), his.refund(1, 1))
+  })
 }
