@@ -94,6 +94,15 @@ test "only the admin adds developers" {
   })
 }
 
+test "the server won't start with an admin's token that could be guessed"
+    with Keys, KeyChecks =
+      FakeKeys.with_keys([("DATABASE_URL", "".bytes), ("ADMIN_TOKEN", "just 15 letters".bytes)]) {
+  test_db.run(main, database.Migrations.steps, autostart: false, () => {
+    ended = scenarios.run_command("")
+    expect ended.exit_code == 2 and ended.stderr.contains("ADMIN_TOKEN")
+  })
+}
+
 test "only the admin replaces a token, which ends the old one and keeps the orders" {
   with_server(() => {
     ann = add_developer("ann")
@@ -317,6 +326,50 @@ test "a refund goes back along the line's trail, and a gift card can spend it ag
     expect shown.int_at("refunded") == 25 and shown.int_at("lines.0.refunds.1.amount") == 5
     expect shown.int_at("methods.1.available") == 20 and shown.int_at("needs_hold.amount") == 0
     expect order.ship([(2, 1)]).json_at("lines.0.funding") == `[{"method":2,"amount":20}]`
+  })
+}
+
+test "an order shows each line's and each method's totals, with the times of its trail" {
+  with_server(() => {
+    order = new_order(admin(), [(10, 3), (20, 2)])
+    _ = (order.hold(25, 60), order.gift_card(40))
+    shipped_at = order.advance(10).text_at("now")
+    shipment = order.ship([(1, 2)])
+    expect shipment.text_at("at") == shipped_at
+    expect shipment.json_at("lines")
+      == `[{"line":1,"quantity":2,"amount":20,"funding":[{"method":1,"amount":20}]}]`
+
+    refunded_at = order.advance(50).text_at("now")
+    _ = (order.ship([(2, 1)]), order.refund(2, 3))
+    refund = order.refund(1, 4)
+    expect refund.status() == 201 and refund.text_at("at") == refunded_at
+    expect ["refund", "line", "amount"].map(field => refund.int_at(field)) == [2, 1, 4]
+
+    shown = order.advance(1)
+    expect shown.body == order.get().body
+    expect shown.text_at("lines.0.funding.0.at") == shipped_at
+    expect shown.json_at("lines.0.refunds")
+      == "[\{\"refund\":2,\"method\":1,\"amount\":4,\"at\":\"{refunded_at}\"}]"
+    for (path, fields, expected) in [
+      ("lines.0", "quantity open_quantity captured refunded", [3, 1, 20, 4]),
+      ("lines.1", "quantity open_quantity captured refunded", [2, 1, 20, 3]),
+      ("methods.0", "available captured refunded released", [0, 20, 4, 5]),
+      ("methods.1", "available captured refunded released", [23, 20, 3, 0]),
+    ] {
+      expect fields.words().map(field => shown.int_at("{path}.{field}")) == expected
+    }
+  })
+}
+
+test "an order takes 200 shipments and 500 refunds, and no more" {
+  set_time_limit(5m)
+  with_server(() => {
+    order = new_order(admin(), [(3, 201)])
+    _ = order.hold(603)
+    for number in 1..=200 { expect order.ship([(1, 1)]).int_at("shipment") == number }
+    expect order.ship([(1, 1)]).text_at("code") == "too_many_shipments"
+    for number in 1..=500 { expect order.refund(1, 1).int_at("refund") == number }
+    expect order.refund(1, 1).text_at("code") == "too_many_refunds"
   })
 }
 
