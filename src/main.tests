@@ -158,6 +158,13 @@ test "a hold expires on the second, by its own order's clock and no other" {
   })
 }
 
+test "a gift card's code may be the same as a card's name" {
+  with_server(() => {
+    order = new_order(admin(), [(100, 1)])
+    expect order.gift_card(5, order.hold(5).text_at("label")).status() == 201
+  })
+}
+
 test "a hold lasts a week unless it's told otherwise, and a gift card may expire too" {
   with_server(() => {
     order = new_order(admin(), [(100, 1)])
@@ -236,6 +243,8 @@ test "an order can have 20 single-capture holds open at once" {
     expect order.hold(1, is_single: true).text_at("code") == "too_many_single_capture_holds"
     expect order.hold(1, 2000).status() == 201 and order.ship([(1, 1)]).status() == 201
     expect order.hold(1, is_single: true).status() == 201
+    _ = order.advance(1000)
+    expect order.hold(1, is_single: true).status() == 201  // The others have expired.
   })
 }
 
@@ -346,7 +355,7 @@ test "an order shows each line's and each method's totals, with the times of its
     expect ["refund", "line", "amount"].map(field => refund.int_at(field)) == [2, 1, 4]
 
     shown = order.advance(1)
-    expect shown.body == order.get().body
+    expect shown.body == order.get().body and shown.text_at("methods.0.status") == "expired"
     expect shown.text_at("lines.0.funding.0.at") == shipped_at
     expect shown.json_at("lines.0.refunds")
       == "[\{\"refund\":2,\"method\":1,\"amount\":4,\"at\":\"{refunded_at}\"}]"
