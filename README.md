@@ -69,12 +69,26 @@ An order has up to 100 lines, each of up to 10,000 units at up to $1,000,000.
 - A refund goes first to the method that paid for the line last.
 
 ## What's checked
-**Proved,** of the functions that decide a shipment, a refund and `needs_hold`, for any order on which they return:
+**Proved,** of the functions that decide a shipment, a refund and `needs_hold`:
 - A shipment never takes a hold past its amount or overdraws a gift card, captures nothing that has expired, and never captures a single-capture hold that an earlier shipment did.
 - It funds each line to the cent and charges for no other. It's accepted exactly when its goods are open and the usable money covers them.
-- A refund adds up to what was asked, and no method gets back more for a line than it gave. It's accepted exactly when the line exists and has that much left.
-- The amount in `needs_hold` is the open goods' price less the usable money, or zero if that covers them.
+- Leaving single-capture holds aside, it spends holds and gift cards in order of expiry, and empties each before the next. On a tie a hold goes before a gift card, and then the older goes first.
+- A refund adds up to what was asked, and no method gets back more for a line than it gave. It's accepted exactly when the line exists and has that much left. A method gets nothing until those that paid for the line after it are repaid in full.
+- The amount in `needs_hold` is the open goods' price less the usable money, or zero if that covers them. It lists exactly the lines that the money doesn't reach, in order, each with what it lacks and the fewest units that are worth that much. A 402's `unfunded` does the same for the goods that were asked for.
+- None of those functions panics, and nor do the ones that make their replies. That leaves out running out of memory, time or stack. The search among single-capture holds goes a level deeper for each one that's open.
 
-**Checked by the database at each commit:** the limits on captures and refunds above, that each shipped line is fully funded, that no more ships than was ordered, and that a clock never goes back.
+**Proved,** of every route, including any that's added later:
+- After any number of holds, gift cards, advances, shipments and refunds, an order's whole history keeps the rules in src/rules.stet. No more has shipped than was ordered, each line has been charged for just what has shipped, no method is overdrawn or captured late, a single-capture hold has paid for only one shipment, and no method has had more back for a line than it gave.
+- Each shipment and refund has a new number, the history is only added to, and the clock never goes back.
+- None of the program's own sums overflows, and none of its indexes is out of range.
 
-**Only tested:** that those functions never panic, which methods are chosen (against a search of every set), which lines are listed as unfunded, loading and saving, the replies, that a refusal saves nothing, retries, crashes, races between requests and between copies, and that developers are kept apart.
+**Where the proofs stop.** They can't see what a SQL statement does. The compiler checks that only src/ledger.stet writes an order, and each of its writes is proved of the order in memory, but that it saves those same rows is only tested. So the history's rules are **checked on every load**, by a check that's proved to pass exactly the histories that keep them. An order that fails gets 500. At the other end, the proofs stop before a handler picks a status and writes the JSON.
+
+**Checked by the database at each commit:** the limits on captures and refunds above, that each shipped line is fully funded, that no more ships than was ordered, that a clock never goes back, that no line or method is edited, and that no shipment, capture or refund is edited or deleted.
+
+**Only tested:**
+- Which single-capture holds are chosen, and that they're filled first. src/model.tests compares every trail of long random rehearsals with a model that tries every set.
+- That each handler passes on what was asked, saves it and sends the answer. The fields of a reply, other than `needs_hold` and `unfunded`.
+- Loading and saving, the quotas, and that a refusal saves nothing.
+- Retries of each write under /orders, crashes, and races between requests and between copies.
+- That developers are kept apart, and that no reply depends on what has happened to another's order. Orders' ids come from one counter, so they do show how many orders others have made.
