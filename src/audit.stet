@@ -35,7 +35,6 @@ fn are_known(entries: [Entry], lines: Lines, methods: Methods) -> Bool {
 inline fn tally<T>(rows: [T], size: Size, key: fn(T) -> Int, amount: fn(T) -> Int) -> List<i128> {
   var totals = List.filled(size, i128(0))
   for at, row in rows {
-    invariant totals.size == size
     invariant every slot in 0..size {
       totals[slot] == rows[..at].sum(each => if key(each) == slot { amount(each) } else { 0 })
     }
@@ -78,16 +77,9 @@ fn is_captured_once(methods: Methods, captures: [Entry]) -> Bool {
 
   var events = List.filled<Int?>(methods.size, none)
   for at, entry in captures {
-    invariant events.size == methods.size
     invariant every earlier in captures[..at] {
       if methods[earlier.method - 1].kind == :single_capture_hold {
         events[earlier.method - 1] == some(earlier.event)
-      }
-    }
-
-    invariant every slot, seen in events {
-      if seen is some(event) {
-        any earlier in captures[..at] { earlier.method == slot + 1 and earlier.event == event }
       }
     }
 

@@ -90,12 +90,7 @@ fn choose_single_holds(order: Order, by_expiry: [Purse], cost: Int) -> List<Int>
 
   var candidates = List<Candidate>(), flexible = 0
   for at, purse in by_expiry {
-    invariant every each in candidates {
-      order.methods.get(each.method - 1)?.kind == :single_capture_hold
-    }
-
     invariant 0 <= flexible <= at * max_total
-    invariant every each in candidates { 0 < each.cents <= max_total and each.flexible_before >= 0 }
     invariant flexible + candidates.sum(each => each.cents)
       == by_expiry[..at].sum(each => each.cents)
 

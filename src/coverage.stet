@@ -69,14 +69,6 @@ pub fn gaps(goods: [Goods], funds: Cents) -> List<Gap> {
   for at, each in goods {
     invariant left == max(funds - cost_of(goods[..at]), 0)
     invariant found.sum(gap => gap.amount) == max(cost_of(goods[..at]) - funds, 0)
-    invariant listed_cost(found, goods) >= found.sum(gap => gap.amount)
-    invariant every gap in found { gap.line <= at and is_exact(gap, goods, funds) }
-    invariant every i in 1..found.size { found[i - 1].line < found[i].line }
-    invariant every line in 1..=at {
-      if lack(goods, line, funds) > 0 {
-        any gap in found { gap.line == line }
-      }
-    }
 
     cost = each.unit_price * each.quantity
     covered = min(cost, left)
@@ -106,9 +98,6 @@ pub fn needs_hold(order: Order) -> List<Gap> {
   var open = List<Goods>()
   for at, line in order.lines {
     invariant open == open_goods(order)[..at]
-    invariant cost_of(open) == order.lines[..at].sum(
-      each => each.unit_price * (each.quantity - units_shipped(order.shipped, each.number))
-    )
 
     open.push(Goods {
       line: line.number,

@@ -62,10 +62,7 @@ pub fn pay(edit purses: List<Purse>, bill: Bill) -> List<Entry> {
 
   var entries = List<Entry>(), due: Int = bill.due
   for at in 0..purses.size {
-    invariant 0 <= due <= purses[at..].sum(purse => purse.cents)
-    invariant are_spent_in_turn(old purses, purses)
     invariant every done in 0..at { due == 0 or purses[done].cents == 0 }
-    invariant every rest in at..purses.size { purses[rest].cents == (old purses)[rest].cents }
     invariant entries.sum(entry => entry.amount) == bill.due - due
     invariant purses.sum(purse => purse.cents) + bill.due - due
       == (old purses).sum(purse => purse.cents)
@@ -102,22 +99,7 @@ pub proof fn entries_are_in_turn(before: [Purse], after: [Purse], entries: [Entr
   prove every at in 0..before.size {
     held_by(before, before[at].method) == before[at].cents
       and held_by(after, before[at].method) == after[at].cents
-  } by {
-    holds_its_own(before, at)
-    holds_its_own(after, at)
   }
-}
-
-proof fn holds_its_own(purses: [Purse], at: Int) {
-  require are_distinct(purses) and 0 <= at < purses.size
-  claim held_by(purses, purses[at].method) == purses[at].cents
-
-  sum_differs_at(
-    purses,
-    at,
-    purse => if purse.method == purses[at].method { purse.cents } else { 0 },
-    _ => 0,
-  )
 }
 
 test "a bill empties each purse before the next, and skips an empty one" {

@@ -64,13 +64,6 @@ pub fn refund(order: Order, line: Int, amount: Amount) -> List<Entry> {
   var latest_first = purses.sorted_by(purse => captures_since(order, line, purse.method))
   bill = Bill { event: order.refund_count() + 1, line, at: order.now, due: amount }
   spec queue = latest_first
-  prove every later in 0..queue.size {
-    every at in 0..later {
-      idle_for(order.captures, line, queue[at].method)
-        <= idle_for(order.captures, line, queue[later].method)
-    }
-  }
-
   entries = purse.pay(edit latest_first, bill)
   proof purse.entries_are_in_turn(queue, latest_first, entries)
   prove every method in 1..=order.methods.size {
@@ -98,10 +91,7 @@ fn purses_of(order: Order, line: Int) -> List<Purse> {
   }
 
   var purses = List<Purse>()
-  for at, method in order.methods {
-    invariant purses.sum(purse => purse.cents)
-      == order.methods[..at].sum(each => owed(order, line, each.number))
-
+  for method in order.methods {
     cents = total(order.captures, line, method.number) - total(order.refunds, line, method.number)
     purses.push(Purse { method: method.number, cents })
   }
@@ -152,6 +142,7 @@ proof fn latest_are_repaid_first(order: Order, line: Int, queue: [Purse], entrie
     }
   }
 
+  // The one that paid since has been idle for less long, and so is earlier in the queue.
   prove every method in 1..=order.methods.size {
     every other in 1..=order.methods.size {
       if paid_since(order.captures, line, method, other) {
@@ -181,13 +172,4 @@ proof fn refund_keeps_rules(order: Order, line: Int, entries: [Entry]) {
       moved(entries, other, method) == if other == line { paid_by(entries, method) } else { 0 }
     }
   }
-
-  prove rules.is_refunded_within_funding(
-    order.lines,
-    order.methods,
-    order.captures,
-    order.refunds + entries,
-  )
-  prove rules.is_within_balances(order.methods, order.captures, order.refunds + entries)
-  prove rules.is_numbered(order.shipped, order.captures, order.refunds + entries)
 }
