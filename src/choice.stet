@@ -6,6 +6,7 @@ import ./purse { Purse }
 // Choosing among these is a subset-sum problem, and each one can double the search.
 pub const max_open_single_holds = 20
 
+// The purses are the order's and cover the cost, and no sum of them can overflow.
 spec fn can_pay(order: Order, purses: [Purse], cost: Int) -> Bool {
   purses.size <= max_methods
     and (every purse in purses {
@@ -31,6 +32,7 @@ pub spec fn goes_before(first: Method, second: Method) -> Bool {
     and (expires_sooner or (first.expires_at == second.expires_at and wins_tie))
 }
 
+// No purse comes after one that it should go before.
 pub spec fn is_in_order(order: Order, purses: [Purse]) -> Bool {
   (every purse in purses { 1 <= purse.method <= order.methods.size })
     and every later in 0..purses.size {

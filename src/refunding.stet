@@ -116,6 +116,7 @@ fn captures_since(order: Order, line: Int, method: Int) -> Int {
 
 // ## Proofs
 
+// What `captures_since` returns, which is the key of the refund's sort.
 spec fn idle_for(captures: [Entry], line: Int, method: Int) -> Int {
   last = captures.find_last_where(entry => entry.line == line and entry.method == method)
   if last is some(at) { captures.size - 1 - at } else { captures.size }

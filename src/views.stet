@@ -89,6 +89,7 @@ pub data Shortfall { amount: Int, lines: List<UnfundedLine> }
 pub data UnfundedLine is Json { line: Int, sku: Text, quantity: Int, amount: Int }
 pub UnfundedLine is row_ids.Searchable { skip sku }  // A line is never deleted.
 
+// The reply has just these gaps, each with its own line's SKU.
 spec fn shows(shortfall: Shortfall, order: Order, gaps: [Gap]) -> Bool {
   shortfall.amount == gaps.sum(gap => gap.amount)
     and shortfall.lines.size == gaps.size
