@@ -114,6 +114,13 @@ test "only the admin replaces a token, which ends the old one and keeps the orde
   })
 }
 
+test "the admin's own token is a setting, so no route issues another for the admin's orders" {
+  with_server(() => {
+    refused = admin().post("/developers/1/token", "")
+    expect refused.status() == 409 and refused.text_at("code") == "admin_token_is_a_setting"
+  })
+}
+
 test "an order is saved with numbered lines, and listed for its developer alone" {
   with_server(() => {
     (ann, bo) = (add_developer("ann"), add_developer("bo"))
