@@ -121,6 +121,26 @@ test "the admin's own token is a setting, so no route issues another for the adm
   })
 }
 
+type DeveloperId = Int where 1 <= it <= 3
+type FewIds = List<DeveloperId> where it.size <= 4
+
+test "whoever's token is replaced, just one of all those ever issued reaches each order" (
+  ids: FewIds,
+) {
+  with_server(() => {
+    var clients: List<TestClient> = [admin(), add_developer("ann"), add_developer("bo")]
+    orders = clients.map(client => new_order(client, [(1, 1)]))
+    for id in ids {
+      reply = admin().post("/developers/{id}/token", "")
+      if reply.status() == 201 { clients.push(with_token("renewed", reply.text_at("token"))) }
+    }
+
+    for order in orders {
+      expect clients.count(client => client.get(order.path).status() == 200) == 1
+    }
+  })
+}
+
 test "an order is saved with numbered lines, and listed for its developer alone" {
   with_server(() => {
     (ann, bo) = (add_developer("ann"), add_developer("bo"))
