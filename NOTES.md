@@ -12,7 +12,7 @@
 4. Goods are never shipped or charged for twice, even if a request is retried or races another.
 5. A refund goes back to the payment methods that funded that line, in no more than the amounts they gave.
 6. The fresh hold that an order asks for is exactly what its open goods lack, and it lists exactly the lines and units that lack it. So does a shipment that's refused for lack of money.
-7. A developer can't see or change another's orders.
+7. A developer can't see or change another's orders, and has one token at a time.
 8. An order's history is only added to, and its clock never goes back. Each shipment and refund has a number of its own.
 
 ## Other rules
@@ -24,6 +24,6 @@
 - A refund is of money alone, and doesn't reopen the goods. It's allowed after its methods have expired.
 - A refund to a gift card can be spent again, until the card expires. A refund to a hold goes to its card, and doesn't revive the hold.
 - A method is `open` while it can pay, `spent` once it's empty or has had its single capture, and otherwise `expired`. Its `released` is the money that expired or that a single capture gave up.
-- The admin's token also works as a developer's, with orders of its own. It can't see anyone else's.
+- The admin's token also works as a developer's, with orders of its own. It can't see anyone else's, though the admin can issue a token that does.
 - Orders are kept for good, and a developer may have any number. The database refuses even an operator's edit of a history.
 - If rows that were added by hand break a rule, that order gets 500, and can't be shown or changed.

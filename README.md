@@ -38,7 +38,7 @@ Money is in whole cents. An order's lines, methods (its holds and gift cards), s
 | Route | Body | Reply |
 |-|-|-|
 | `POST /developers` (admin) | `name` | The developer's `id` and `token`, which is shown once |
-| `POST /developers/:id/token` (admin) | | A new `token`, which ends the last |
+| `POST /developers/:id/token` (admin) | | A new `token`, which ends the last. The admin's own is replaced by changing ADMIN_TOKEN |
 | `POST /orders` | `lines`, each with `sku`, `unit_price` and `quantity` | The order |
 | `GET /orders?after=&limit=` | | A page of your orders' ids and clocks |
 | `GET /orders/:id` | | Its clock (`now`), each line's `funding` and `refunds`, its `methods`, and `needs_hold` |
@@ -57,7 +57,7 @@ A refusal has an `error` and changes nothing. These also have a `code`:
 |-|-|
 | 400 | `no_such_line`, `too_far_ahead` (after the year 9999) |
 | 402 | `insufficient_funds`, with the shipment's `unfunded` lines |
-| 409 | `not_open` (more than is left to ship), `exceeds_funding` (more than is left to refund), `duplicate_gift_card` |
+| 409 | `not_open` (more than is left to ship), `exceeds_funding` (more than is left to refund), `duplicate_gift_card`, `admin_token_is_a_setting` |
 | 409 | `too_many_methods` (100 an order), `too_many_single_capture_holds` (20 open at once), `too_many_shipments` (200), `too_many_refunds` (500) |
 
 An order has up to 100 lines, each of up to 10,000 units at up to $1,000,000.

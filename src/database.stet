@@ -173,5 +173,15 @@ pub Migrations is db.Schema {
     db_rules.on_delete("shipped_is_kept", "shipped", "false"),
     db_rules.on_delete("capture_is_kept", "capture", "false"),
     db_rules.on_delete("refund_is_kept", "refund", "false"),
+
+    // A stored token would go on reaching the admin's orders after ADMIN_TOKEN was changed.
+    db.step(
+      "admin_has_no_stored_token",
+      """
+        update developer set token_hash = null where id = 1;
+        alter table developer add constraint admin_has_no_stored_token
+          check (id <> 1 or token_hash is null)
+        """,
+    ),
   ]
 }

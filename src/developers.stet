@@ -1,4 +1,5 @@
 // The admin adds developers, and hands out their tokens.
+import error
 import json { Json }
 import server/auth
 import server/db { Tx }
@@ -27,6 +28,13 @@ fn add_developer(admin: Staff<Text>, edit tx: Tx, new: NewDeveloper) -> http.Res
 
 // The developer's last token stops working. `must_change` fails with 404 if no row matches.
 fn replace_token(admin: Staff<Text>, edit tx: Tx, id: Int) -> http.Response {
+  if id == access.admin_id {
+    fail error.conflict(
+      "To replace the admin's token, change ADMIN_TOKEN and restart.",
+      code: "admin_token_is_a_setting",
+    )
+  }
+
   token = auth.new_token()
   tx.must_change("update {access.developers(admin)} set token_hash = {token.hash} where id = {id}")
   http.json_with_token(201, "token", token)

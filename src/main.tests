@@ -118,6 +118,7 @@ test "the admin's own token is a setting, so no route issues another for the adm
   with_server(() => {
     refused = admin().post("/developers/1/token", "")
     expect refused.status() == 409 and refused.text_at("code") == "admin_token_is_a_setting"
+    expect not is_edit_saved(["update developer set token_hash = sha256('a token') where id = 1"])
   })
 }
 
