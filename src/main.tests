@@ -648,6 +648,21 @@ test "the database itself refuses to rewrite an order's history, or to turn back
   })
 }
 
+test "the database itself refuses to drop a line or a hold, or to swap a hold for an expired one" {
+  with_server(() => {
+    order = new_order(admin(), [(10, 1), (10, 1)])
+    _ = (order.hold(99), order.hold(99), order.ship([(1, 1)]))
+    expect not is_edit_saved(["delete from line where number = 2"])
+    expect not is_edit_saved(["delete from method where number = 2"])
+    expect not is_edit_saved([
+      """
+        with gone as (delete from method where number = 1 returning *)
+        insert into method select order_id, number, kind, label, amount, '2001-01-01' from gone
+        """,
+    ])
+  })
+}
+
 test "an order whose saved history breaks a rule is neither shown nor charged, and others go on" {
   with_server(() => {
     order = new_order(admin(), [(10, 5)])
