@@ -663,6 +663,39 @@ test "the database itself refuses to drop a line or a hold, or to swap a hold fo
   })
 }
 
+// It finds the tables itself, so a new one is covered once this order has a row in it. Each table
+// has a row that no other refers to, or a foreign key would hide a missing rule.
+test "no row of any table under an order can be changed or deleted" {
+  with_server(() => {
+    order = new_order(admin(), [(10, 1), (0, 1), (10, 1)])
+    _ = (order.hold(99), order.hold(99), order.ship([(1, 1), (2, 1)]), order.refund(1, 4))
+    expect is_edit_saved([
+      """
+        do $$ declare name text; place tid; change text; begin
+          create table unguarded (change text);
+          set constraints all immediate;
+          for name in select table_name from information_schema.columns
+              where table_schema = 'public' and column_name = 'order_id' loop
+            execute format('select min(ctid) from %I', name) into place;
+            if place is null then insert into unguarded values ('no rows in ' || name); end if;
+            for place in execute format('select ctid from %I', name) loop
+              foreach change in array array['update %I set order_id = order_id', 'delete from %I'] loop
+                begin
+                  execute format(change || ' where ctid = %L', name, place);
+                  insert into unguarded values (format(change, name));
+                exception when integrity_constraint_violation then null;
+                end;
+              end loop;
+            end loop;
+          end loop;
+        end $$
+        """,
+    ])
+
+    expect test_db.rows("select distinct change from unguarded order by change") == []
+  })
+}
+
 test "an order whose saved history breaks a rule is neither shown nor charged, and others go on" {
   with_server(() => {
     order = new_order(admin(), [(10, 5)])
