@@ -183,5 +183,10 @@ pub Migrations is db.Schema {
           check (id <> 1 or token_hash is null)
         """,
     ),
+
+    // Deleting a line or a method would change a history too, as would putting another in its
+    // place.
+    db_rules.on_delete("line_is_kept", "line", "false"),
+    db_rules.on_delete("method_is_kept", "method", "false"),
   ]
 }
