@@ -499,6 +499,22 @@ test "a repeated order, hold, gift card or clock advance gets its first reply, a
   })
 }
 
+// How much the database holds for retries.
+fn kept_bytes() -> Int {
+  rows = test_db.rows("select coalesce(sum(length(kept::text)), 0) from acted_once kept")
+  rows[0][0]?.to_int() else panic("a sum is a number")
+}
+
+test "an advance keeps no copy of its order's trail for retries" {
+  with_server(() => {
+    order = new_order(admin(), List.filled(20, (1, 10)))
+    _ = order.hold(200)
+    for _ in 0..10 { _ = order.ship(List.filled_by(20, at => (at + 1, 1))) }
+    expect order.with_key("k").advance(1).body.size > 15_000
+    expect kept_bytes() < 2000
+  })
+}
+
 test "a key is for one request by one developer, and lasts a day" {
   with_server(() => {
     (order, other) = (new_order(admin(), [(100, 1)]), new_order(admin(), [(100, 1)]))
