@@ -515,6 +515,40 @@ test "an advance keeps no copy of its order's trail for retries" {
   })
 }
 
+// One of each write to an order, under keys that begin with `round`.
+fn write_each(order: Rehearsal, round: Int) -> List<Reply> {
+  [
+    order.with_key("{round} hold").hold(15, 3),
+    order.with_key("{round} gift card").gift_card(15, "gift {round}"),
+    order.with_key("{round} shipment").ship([(1, 1), (2, 1), (3, 1)]),
+    order.with_key("{round} refund").refund(1, 4),
+    order.with_key("{round} advance").advance(2),
+  ]
+}
+
+test "what a write keeps for retries doesn't grow with the history, and gives its first reply" {
+  with_server(() => {
+    order = new_order(admin(), List.filled(3, (10, 50)))
+    var firsts = List<List<Reply>>(), costs = List<Int>()
+    for round in 0..12 {
+      before = kept_bytes()
+      firsts.push(write_each(order, round))
+      costs.push(kept_bytes() - before)
+    }
+
+    // The slack is for numbers that gain a digit.
+    expect costs.all(cost => 0 < cost <= costs[0] + 200)
+
+    shown = order.get().body
+    for round, replies in firsts {
+      expect replies.map(reply => reply.status()) == [201, 201, 201, 201, 200]
+      expect write_each(order, round).map(reply => reply.body) == replies.map(reply => reply.body)
+    }
+
+    expect order.get().body == shown
+  })
+}
+
 test "a key is for one request by one developer, and lasts a day" {
   with_server(() => {
     (order, other) = (new_order(admin(), [(100, 1)]), new_order(admin(), [(100, 1)]))
