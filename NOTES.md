@@ -14,6 +14,7 @@
 6. The fresh hold that an order asks for is exactly what its open goods lack, and it lists exactly the lines and units that lack it. So does a shipment that's refused for lack of money.
 7. A developer can't see or change another's orders, and has one token at a time.
 8. An order's history is only added to, and its clock never goes back. Each shipment and refund has a number of its own.
+9. What a write keeps for retries doesn't grow with its order's history.
 
 ## Other rules
 - An order's clock starts at the real time, and moves only when it's advanced.

@@ -49,7 +49,7 @@ Money is in whole cents. An order's lines, methods (its holds and gift cards), s
 | `POST /orders/:id/refunds` | `line`, `amount` | What was `returned` to each method |
 | `GET /healthz` | | 200 |
 
-To retry a write under /orders safely, send an `Idempotency-Key` header. For a day, a repeat does nothing, and gets the first reply. But a reply of over 1 MiB isn't kept, as when you advance the clock of an order with a very long trail. Its repeat gets 409 `already_done`, which means that the first request worked, so get the order to see the result. A different request under a used key gets 409 `key_reused`, and a request that was refused doesn't use up its key.
+To retry a write under /orders safely, send an `Idempotency-Key` header. For a day, a repeat does nothing, and gets the first reply. A different request under a used key gets 409 `key_reused`, and a request that was refused doesn't use up its key.
 
 A refusal has an `error` and changes nothing. These also have a `code`:
 
@@ -80,6 +80,7 @@ An order has up to 100 lines, each of up to 10,000 units at up to $1,000,000.
 **Proved,** of every route, including any that's added later:
 - After any number of holds, gift cards, advances, shipments and refunds, an order's whole history keeps the rules in src/rules.stet. No more has shipped than was ordered, each line has been charged for just what has shipped, no method is overdrawn or captured late, a single-capture hold has paid for only one shipment, and no method has had more back for a line than it gave.
 - Each shipment and refund has a new number, the history is only added to, and the clock never goes back.
+- An order that's cut back to an earlier mark is exactly what it was then. That's how an advance's reply is made, since it's too long to keep for retries.
 - None of the program's own sums overflows, and none of its indexes is out of range.
 
 **Where the proofs stop.** They can't see what a SQL statement does. The compiler checks that nothing writes to the database but src/ledger.stet and the admin's two routes. Each of the ledger's writes is proved of the order in memory, but that it saves those same rows, and that its lock keeps other requests out, is only tested. So the history's rules are **checked on every load**, by a check that's proved to pass exactly the histories that keep them. An order that fails gets 500. At the other end, the proofs stop before a handler picks a status and writes the JSON.

@@ -6,8 +6,8 @@ import server/http { SignedIn }
 import server/row
 import ./access
 import ./order {
-  Entry, Line, Lines, Method, Methods, Order, Shipment, Shipped, admits_refund, admits_shipment,
-  max_methods,
+  Entry, Line, Lines, Mark, Method, Methods, Order, Shipment, Shipped, admits_refund,
+  admits_shipment, max_methods,
 }
 
 data Header is Row { id: Int, clock: Moment }
@@ -35,6 +35,10 @@ pub fn load(edit tx: Tx, developer: SignedIn<Text>, id: Int) -> Order {
       "select * from {access.refunds(developer)} where order_id = {id} order by id"
     ),
   ) else fail damaged(id)
+}
+
+pub fn load_as_of(edit tx: Tx, developer: SignedIn<Text>, mark: Mark) -> Order {
+  load(edit tx, developer, mark.id).as_of(mark) else fail damaged(mark.id)
 }
 
 fn damaged(id: Int) -> error.Error { error.other("order {id}'s saved history breaks a rule") }

@@ -65,14 +65,7 @@ pub type Order {
   }
 
   // Its clock never goes back, and nothing that has happened is changed or forgotten.
-  claim every method {
-    @now >= old @now
-      and @lines == old @lines
-      and (old @methods).is_prefix_of(@methods)
-      and (old @shipped).is_prefix_of(@shipped)
-      and (old @captures).is_prefix_of(@captures)
-      and (old @refunds).is_prefix_of(@refunds)
-  }
+  claim every method { grew_from(self, old self) }
 
 // ## Making and changing an order
 
@@ -90,6 +83,10 @@ pub fn Order.restore(
 ) -> Order? {
   claim never panics
   claim (result is not none) == rules.hold(lines, methods, shipped, captures, refunds)
+  claim if result is some(order) {
+    (order.id, order.now, order.lines, order.methods) == (id, now, lines, methods)
+      and (order.shipped, order.captures, order.refunds) == (shipped, captures, refunds)
+  }
 
   if not audit.passes(lines, methods, shipped, captures, refunds) { return none }
   proof rules.bound_the_totals(lines, methods, shipped, captures, refunds)
@@ -126,6 +123,41 @@ pub fn Order.add_refund(edit self, entries: [Entry]) {
 
   @refunds.extend(entries)
   proof rules.bound_the_totals(@lines, @methods, @shipped, @captures, @refunds)
+}
+
+// ## Looking back
+
+// A point in an order's history. That's only added to, so the length of each list is enough.
+pub data Mark { id: Int, now: Moment, methods: Size, shipped: Size, captures: Size, refunds: Size }
+pub Mark is Json { is_saved = true }
+
+pub fn Order.mark(self) -> Mark {
+  Mark {
+    id: @id,
+    now: @now,
+    methods: @methods.size,
+    shipped: @shipped.size,
+    captures: @captures.size,
+    refunds: @refunds.size,
+  }
+}
+
+// The order as it was when the mark was made. Returns none if it can't have been at that point.
+pub fn Order.as_of(self, mark: Mark) -> Order? {
+  claim never panics
+  claim every earlier: Order {
+    if grew_from(self, earlier) and earlier.mark() == mark { result == some(earlier) }
+  }
+
+  Order.restore(
+    @id,
+    now: mark.now,
+    lines: @lines,
+    methods: try @methods.slice(0, mark.methods),
+    shipped: try @shipped.slice(0, mark.shipped),
+    captures: try @captures.slice(0, mark.captures),
+    refunds: try @refunds.slice(0, mark.refunds),
+  )
 }
 
 // ## Reading an order
@@ -222,6 +254,16 @@ pub fn Order.open_single_holds(self) -> Int {
 }
 
 // ## Terms for claims
+
+pub spec fn grew_from(order: Order, earlier: Order) -> Bool {
+  order.id == earlier.id
+    and order.now >= earlier.now
+    and order.lines == earlier.lines
+    and earlier.methods.is_prefix_of(order.methods)
+    and earlier.shipped.is_prefix_of(order.shipped)
+    and earlier.captures.is_prefix_of(order.captures)
+    and earlier.refunds.is_prefix_of(order.refunds)
+}
 
 // The shipment has the next number and the order's time, and the rules hold once it's added.
 pub spec fn admits_shipment(order: Order, shipment: Shipment) -> Bool {

@@ -10,7 +10,8 @@ import ./access
 import ./choice { max_open_single_holds }
 import ./ledger { Locked }
 import ./order {
-  Amount, Kind, Line, Method, Price, Quantity, max_lines, max_methods, max_refunds, max_shipments,
+  Amount, Kind, Line, Mark, Method, Price, Quantity, max_lines, max_methods, max_refunds,
+  max_shipments,
 }
 import ./refunding
 import ./shipping { Item }
@@ -22,7 +23,7 @@ pub fn add_routes(edit router: http.Router<Text>) {
   router.change("POST /orders", add_order)
   router.read("GET /orders", list_orders)
   router.query("GET /orders/:id", show_order)
-  router.change("POST /orders/:id/clock", advance_clock)
+  router.change_then("POST /orders/:id/clock", advance_clock, show_advanced)
   router.change("POST /orders/:id/holds", add_hold)
   router.change("POST /orders/:id/gift-cards", add_gift_card)
   router.change("POST /orders/:id/shipments", add_shipment)
@@ -79,11 +80,21 @@ fn later(now: Moment, seconds: Seconds) -> Moment {
 
 data Advance is Json { advance_seconds: Seconds }
 
-fn advance_clock(developer: SignedIn<Text>, edit tx: Tx, id: Int, by: Advance) -> OrderView {
+// The reply is the whole order, which can be megabytes, so only a mark is kept for retries.
+fn advance_clock(
+  developer: SignedIn<Text>,
+  edit tx: Tx,
+  id: Int,
+  by: Advance,
+) -> http.Noted<db.NoNote, Mark> {
   var locked = ledger.lock(edit tx, developer, id)
   now = later(locked.order.now, by.advance_seconds)
   locked.set_clock(edit tx, now)
-  views.of_order(locked.order)
+  http.Noted { note: (), reply: locked.order.mark() }
+}
+
+fn show_advanced(developer: SignedIn<Text>, edit tx: Tx, mark: Mark) -> OrderView? {
+  views.of_order(ledger.load_as_of(edit tx, developer, mark))
 }
 
 // ## Holds and gift cards

@@ -92,11 +92,14 @@ def wide_trail(shipments):
 
 
 def repeat_of_long_reply(order):
-    """A reply of over 1 MiB isn't kept, so its repeat is refused. The clock still moves only once."""
+    """A reply of over 1 MiB is too long to keep, but its repeat still gets it, after the order has moved on."""
     first = call(f"{order}/clock", {"advance_seconds": 1}, 200, key="long")
-    repeat = call(f"{order}/clock", {"advance_seconds": 1}, 409, copy=1, key="long")
-    assert repeat["code"] == "already_done"
-    assert call(order, expect=200) == first
+    assert len(json.dumps(first, separators=",:", ensure_ascii=False)) > 1 << 20
+    call(f"{order}/shipments", items([1, 2]))
+    call(f"{order}/refunds", {"line": 2, "amount": 1})
+    latest = call(f"{order}/clock", {"advance_seconds": 1}, 200)
+    assert call(f"{order}/clock", {"advance_seconds": 1}, 200, copy=1, key="long") == first
+    assert call(order, expect=200) == latest
 
 
 def two_copies_race():
