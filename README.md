@@ -83,7 +83,7 @@ An order has up to 100 lines, each of up to 10,000 units at up to $1,000,000.
 - An order that's cut back to an earlier mark is exactly what it was then. That's how an advance's reply is made, since it's too long to keep for retries.
 - None of the program's own sums overflows, and none of its indexes is out of range.
 
-**Where the proofs stop.** They can't see what a SQL statement does. The compiler checks that nothing writes to the database but src/ledger.stet and the admin's two routes. Each of the ledger's writes is proved of the order in memory, but that it saves those same rows, and that its lock keeps other requests out, is only tested. So the history's rules are **checked on every load**, by a check that's proved to pass exactly the histories that keep them. An order that fails gets 500. At the other end, the proofs stop before a handler picks a status and writes the JSON.
+**Where the proofs stop.** They can't see what a SQL statement does. The compiler checks that nothing writes to the database but src/ledger.stet and the admin's two routes. Each of the ledger's writes is proved of the order in memory, and no handler can lock a second copy of it. But that it saves those same rows, and that its lock keeps other requests out, is only tested. So the history's rules are **checked on every load**, by a check that's proved to pass exactly the histories that keep them. An order that fails gets 500. At the other end, the proofs stop before a handler picks a status and writes the JSON.
 
 **Checked by the database at each commit:** the limits on captures and refunds above, that each shipped line is fully funded, that no more ships than was ordered, that a clock never goes back, and that no line, method, shipment, capture or refund is edited or deleted.
 

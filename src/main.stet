@@ -28,6 +28,16 @@ claim never uses Db.write except [
   developers.replace_token,
 ]
 
+// Each lock has its own copy of the order, so with two, both could spend the same hold and still
+// keep the rules. A handler may take only one, and has to be listed here to take any.
+claim before ledger.lock inside routes.advance_clock,
+    routes.add_hold,
+    routes.add_gift_card,
+    routes.add_shipment,
+    routes.add_refund {
+  ledger.lock never called
+}
+
 fn add_routes(edit router: http.Router<Text>) {
   developers.add_routes(edit router)
 
