@@ -155,6 +155,18 @@ test "an order is saved with numbered lines, and listed for its developer alone"
   })
 }
 
+test "orders are listed oldest first, a page at a time, each with its own clock" {
+  with_server(() => {
+    orders = List.filled_by(3, _ => new_order(admin(), [(1, 1)]))
+    now = orders[1].advance(60).text_at("now")
+    first = admin().get("/orders?limit=2")
+    expect first.int_at("items.size") == 2 and first.int_at("items.0.id") == 1
+    expect first.json_at("items.1") == "\{\"id\":2,\"now\":\"{now}\"}"
+    rest = admin().get("/orders?limit=2&after={first.text_at("next")}")
+    expect rest.int_at("items.size") == 1 and rest.int_at("items.0.id") == 3
+  })
+}
+
 test "an order needs lines, with prices and quantities in range" {
   with_server(() => {
     for body in [
@@ -216,6 +228,19 @@ test "the clock only goes forward, and not past the year 9999" {
     expect order.get().text_at("now") == start
     expect order.advance(251_500_000_000).text_at("now").starts_with("9996-")
     expect order.get().text_at("now").starts_with("9996-")
+  })
+}
+
+test "the clock starts on a whole second, and can reach the last one of the year 9999" {
+  with_server(() => {
+    wait(1500ms)
+    order = new_order(admin(), [(100, 1)])
+    expect order.get().text_at("now") == "2027-03-01T09:00:01.000Z"
+    left = 253_402_300_799 - 1_803_891_601
+    expect order.advance(left + 1).text_at("code") == "too_far_ahead"
+    expect order.hold(1, left + 1).text_at("code") == "too_far_ahead"
+    expect order.hold(1, left).text_at("expires_at") == "9999-12-31T23:59:59.000Z"
+    expect order.advance(left).text_at("now") == "9999-12-31T23:59:59.000Z"
   })
 }
 
@@ -363,6 +388,15 @@ test "a refund goes back along the line's trail, and a gift card can spend it ag
     expect shown.int_at("refunded") == 25 and shown.int_at("lines.0.refunds.1.amount") == 5
     expect shown.int_at("methods.1.available") == 20 and shown.int_at("needs_hold.amount") == 0
     expect order.ship([(2, 1)]).json_at("lines.0.funding") == `[{"method":2,"amount":20}]`
+  })
+}
+
+test "a saved trail keeps the order in which its methods paid, and a refund goes by that" {
+  with_server(() => {
+    order = new_order(admin(), [(30, 1)])
+    _ = (order.hold(10, 200), order.hold(10, 300), order.hold(10, 100), order.ship([(1, 1)]))
+    expect shares_at(order.get(), "lines.0.funding") == [(3, 10), (1, 10), (2, 10)]
+    expect shares_at(order.refund(1, 25), "returned") == [(2, 10), (1, 10), (3, 5)]
   })
 }
 
