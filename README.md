@@ -75,7 +75,7 @@ An order has up to 100 lines, each of up to 10,000 units at up to $1,000,000.
 - Leaving single-capture holds aside, it spends holds and gift cards in order of expiry, and empties each before the next. On a tie a hold goes before a gift card, and then the older goes first.
 - A refund adds up to what was asked, and no method gets back more for a line than it gave. It's accepted exactly when the line exists and has that much left. A method gets nothing until those that paid for the line after it are repaid in full.
 - The amount in `needs_hold` is the open goods' price less the usable money, or zero if that covers them. It lists exactly the lines that the money doesn't reach, in order, each with what it lacks and the fewest units that are worth that much. A 402's `unfunded` does the same for the goods that were asked for.
-- None of those functions panics, and nor do the ones that make their replies. That leaves out running out of memory, time or stack. The search among single-capture holds goes a level deeper for each one that's open.
+- None of those functions panics, and nor do the ones that make their replies. That leaves out running out of memory, time or stack. The search among single-capture holds goes a level deeper for each one that's open, and the limit of 20 on those is only tested.
 
 **Proved,** of every route, including any that's added later:
 - After any number of holds, gift cards, advances, shipments and refunds, an order's whole history keeps the rules in src/rules.stet. No more has shipped than was ordered, each line has been charged for just what has shipped, no method is overdrawn or captured late, a single-capture hold has paid for only one shipment, and no method has had more back for a line than it gave.
@@ -91,5 +91,5 @@ An order has up to 100 lines, each of up to 10,000 units at up to $1,000,000.
 - Which single-capture holds are chosen, and that they're filled first. src/model.tests compares every trail of long random rehearsals with a model that tries every set.
 - That each handler passes on what was asked, saves it and sends the answer. The fields of a reply, other than `needs_hold` and `unfunded`.
 - Loading and saving, the quotas, and that a refusal saves nothing.
-- Retries of each write under /orders, crashes, and races between requests and between copies.
-- That developers are kept apart, and that no reply depends on what has happened to another's order. Orders' ids come from one counter, so they do show how many orders others have made.
+- Retries of each write under /orders and how much is kept for them, crashes, and races between requests and between copies.
+- That developers are kept apart, that a replaced token stops working, and that no reply depends on what has happened to another's order. Orders' ids come from one counter, so they do show how many orders others have made.
