@@ -1,7 +1,7 @@
 # Notes
 
 ## Open questions
-- **How much may one developer store?** There's no quota or rate limit, and orders are kept for good, so any developer can fill the disk. Short requests can add a hundred rows each, and a shipment's reply, of up to 70 KB, is kept for a day if it has a key. If developers aren't trusted, they need a quota, or orders need a lifetime.
+- **How much may one developer store?** There's no quota or rate limit, and orders are kept for good, so any developer can fill the disk. Short requests can add a hundred rows each, and a shipment's reply, of up to about 80 KB, is kept for a day if it has a key. If developers aren't trusted, they need a quota, or orders need a lifetime.
 - **Should a single-capture hold be filled while more urgent money lapses?** Take a hold of 99 that expires tomorrow, a single-capture hold of 100 that lasts a month, and a gift card of 6 that never expires. Shipping 100 captures the single-capture hold, and the 99 lapses unless more ships today. The other way is to pay 99 + 1 and keep that hold, which does better if the rest ships later and together.
 - **Are an order's limits high enough?** The spec has none. Spent and expired holds count toward the 100 methods, so at that limit an order may ask for a fresh hold and then refuse it. After 200 shipments its open goods can't ship, and after 500 refunds the rest can't be refunded.
 - **May a developer learn how many orders others have made?** Ids come from one counter. Random ones would hide that, but change every order's address.

@@ -80,7 +80,7 @@ An order has up to 100 lines, each of up to 10,000 units at up to $1,000,000.
 **Proved,** of every route, including any that's added later:
 - After any number of holds, gift cards, advances, shipments and refunds, an order's whole history keeps the rules in src/rules.stet. No more has shipped than was ordered, each line has been charged for just what has shipped, no method is overdrawn or captured late, a single-capture hold has paid for only one shipment, and no method has had more back for a line than it gave.
 - Each shipment and refund has a new number, the history is only added to, and the clock never goes back.
-- An order that's cut back to an earlier mark is exactly what it was then. That's how an advance's reply is made, since it's too long to keep for retries.
+- An order can be rebuilt exactly as it was at any earlier point, which lets a repeated advance get its first reply without that being stored. That the route asks for the right point is only tested.
 - None of the program's own sums overflows, and none of its indexes is out of range.
 
 **Where the proofs stop.** They can't see what a SQL statement does. The compiler checks that nothing writes to the database but src/ledger.stet and the admin's two routes. Each of the ledger's writes is proved of the order in memory, and no handler can lock a second copy of it. But that it saves those same rows, and that its lock keeps other requests out, is only tested. So the history's rules are **checked on every load**, by a check that's proved to pass exactly the histories that keep them. An order that fails gets 500. At the other end, the proofs stop before a handler picks a status and writes the JSON.
