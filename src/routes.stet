@@ -7,14 +7,11 @@ import server/http { Created, SignedIn }
 import server/owned
 import server/verbs { Verbs }
 import ./access
-import ./choice { max_open_single_holds }
 import ./ledger { Locked }
-import ./order {
-  Amount, Kind, Line, Mark, Method, Price, Quantity, max_lines, max_methods, max_refunds,
-  max_shipments,
-}
+import ./order { Amount, Kind, Line, Mark, Price, Quantity, max_lines, max_refunds }
 import ./refunding
-import ./shipping { Item }
+import ./shipping
+import ./steps { Items, Label, Seconds }
 import ./views { Declined, MethodView, OrderView, RefundView, ShipmentView }
 
 // A `change` is one transaction. If it's sent again with the same idempotency-key header, it gets
@@ -31,8 +28,6 @@ pub fn add_routes(edit router: http.Router<Text>) {
 }
 
 // ## Orders
-
-type Label = Text where 1 <= it.char_count() <= 100
 
 data NewLine { sku: Label, unit_price: Price, quantity: Quantity }
 type NewLines = List<NewLine> where 1 <= it.size <= max_lines
@@ -65,19 +60,6 @@ fn show_order(developer: SignedIn<Text>, edit tx: Tx, id: Int) -> OrderView {
 
 // ## The clock
 
-type Seconds = Int where it >= 1
-
-// The end of the year 9999, after which a time can't be written in JSON.
-const last_moment = Moment.from_seconds(253_402_300_799)
-
-fn later(now: Moment, seconds: Seconds) -> Moment {
-  if seconds > (last_moment - now).seconds() {
-    fail error.bad_request("That's after the year 9999.", code: "too_far_ahead")
-  }
-
-  now + Duration.from_seconds(seconds)
-}
-
 data Advance is Json { advance_seconds: Seconds }
 
 // The reply is the whole order, which can be megabytes, so only a mark is kept for retries.
@@ -88,7 +70,7 @@ fn advance_clock(
   by: Advance,
 ) -> http.Noted<db.NoNote, Mark> {
   var locked = ledger.lock(edit tx, developer, id)
-  now = later(locked.order.now, by.advance_seconds)
+  now = steps.later(locked.order.now, by.advance_seconds)
   locked.set_clock(edit tx, now)
   http.Noted { note: (), reply: locked.order.mark() }
 }
@@ -102,20 +84,13 @@ fn show_advanced(developer: SignedIn<Text>, edit tx: Tx, mark: Mark) -> OrderVie
 data NewHold is Json {
   card: Label,
   amount: Amount,
-  expires_in_seconds: Seconds = 7 * 24 * 60 * 60,
+  expires_in_seconds: Seconds = steps.usual_hold_seconds,
   single_capture: Bool = false,
 }
 
 fn add_hold(developer: SignedIn<Text>, edit tx: Tx, id: Int, new: NewHold) -> Created<MethodView> {
   var locked = ledger.lock(edit tx, developer, id)
-  if new.single_capture and locked.order.open_single_holds() >= max_open_single_holds {
-    fail error.conflict(
-      "An order can have {max_open_single_holds} single-capture holds open at once.",
-      code: "too_many_single_capture_holds",
-    )
-  }
-
-  kind: Kind = if new.single_capture { :single_capture_hold } else { :hold }
+  kind = steps.hold_kind(new.single_capture)
   Created(add_method(edit tx, edit locked, kind, new.card, new.amount, new.expires_in_seconds))
 }
 
@@ -147,22 +122,13 @@ fn add_method(
   amount: Amount,
   lifetime: Seconds?,
 ) -> MethodView {
-  if locked.order.methods.size >= max_methods {
-    fail error.conflict(
-      "An order can have {max_methods} holds and gift cards.",
-      code: "too_many_methods",
-    )
-  }
-
-  expires_at = lifetime.map(seconds => later(locked.order.now, seconds))
-  method = Method { number: locked.order.methods.size + 1, kind, label, amount, expires_at }
+  method = steps.next_method(locked.order, kind, label, amount, lifetime)
   locked.add_method(edit tx, method)
   views.of_method(locked.order, method)
 }
 
 // ## Shipments
 
-type Items = List<Item> where 1 <= it.size <= max_lines
 data NewShipment is Json { items: Items }
 
 type ShipmentReply = funded(ShipmentView) | declined(Declined)
@@ -183,15 +149,11 @@ fn add_shipment(
   new: NewShipment,
 ) -> ShipmentReply {
   var locked = ledger.lock(edit tx, developer, id)
-  if locked.order.shipment_count() >= max_shipments {
-    fail error.conflict("An order can have {max_shipments} shipments.", code: "too_many_shipments")
-  }
-
+  steps.check_room_for_shipment(locked.order)
   shipment = shipping.ship(locked.order, new.items) catch refusal {
     fail match refusal {
-      :no_such_line(line) => no_such_line(line)
-      :not_open(line) =>
-        error.conflict("Line {line} hasn't that many left to ship.", code: "not_open")
+      :no_such_line(line) => steps.no_such_line(line)
+      :not_open(line) => steps.not_open(line)
       :short(gaps) => return :declined(views.declined(locked.order, gaps))
     }
   }
@@ -217,7 +179,7 @@ fn add_refund(
 
   entries = refunding.refund(locked.order, new.line, new.amount) catch refusal {
     fail match refusal {
-      :no_such_line => no_such_line(new.line)
+      :no_such_line => steps.no_such_line(new.line)
       :too_much(most) =>
         error.conflict("Line {new.line} has {most} left to refund.", code: "exceeds_funding")
     }
@@ -225,8 +187,4 @@ fn add_refund(
 
   locked.add_refund(edit tx, entries)
   Created(views.of_refund(entries))
-}
-
-fn no_such_line(line: Int) -> error.Error {
-  error.bad_request("The order has no line {line}.", code: "no_such_line")
 }
