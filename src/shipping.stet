@@ -177,13 +177,13 @@ fn unfunded(order: Order, items: [Item]) -> List<Gap> {
   coverage.gaps(goods, order.funds())
 }
 
-fn quantity_of(items: [Item], line: Line) -> Int {
+pub fn quantity_of(items: [Item], line: Line) -> Int {
   claim result == units_asked(items, line.number)
 
   items.sum(item => if item.line == line.number { item.quantity } else { 0 })
 }
 
-fn price_of(order: Order, items: [Item]) -> Int {
+pub fn price_of(order: Order, items: [Item]) -> Int {
   proved require are_open(order, items)
   claim result == cost_of(order, items)
 
@@ -200,12 +200,15 @@ fn price_of(order: Order, items: [Item]) -> Int {
 fn check_open(order: Order, items: [Item]) {
   claim succeeds == are_open(order, items)
 
-  for item in items {
-    if not (1 <= item.line <= order.lines.size) { fail Refusal.no_such_line(item.line) }
-  }
-
+  check_lines(order, items)
   for line in order.lines {
     if quantity_of(items, line) > order.open_quantity(line) { fail Refusal.not_open(line.number) }
+  }
+}
+
+pub fn check_lines(order: Order, items: [Item]) {
+  for item in items {
+    if not (1 <= item.line <= order.lines.size) { fail Refusal.no_such_line(item.line) }
   }
 }
 
