@@ -1,8 +1,9 @@
-// Runs whole rehearsals beside a slow, plain model of README.md's "How the money is chosen", and
-// compares every entry of every trail. The model calls none of the program's code.
+// Runs whole rehearsals beside a slow, plain model of README.md's "How the money is chosen" and
+// "Plans", and compares every entry of every trail. The model calls none of the program's code.
 import random
 import ./coverage { Gap }
 import ./order { Kind, Method, Order }
+import ./planning { HoldTerms, Plan, Planned }
 import ./refunding
 import ./samples { day, order_of, trail }
 import ./shipping { Item }
@@ -130,6 +131,57 @@ fn Model.refund(edit self, line: Int, amount: Int) -> List<(Int, Int, Int)> {
   entries
 }
 
+// ## Plans
+
+// A day counted from the plan's start, and how many of each line ship on it.
+data Parcel { day: Int, quantities: List<Int> }
+
+// What a plan did. Each fresh hold is its number, its amount and the day that it expires.
+data Played { holds: List<(Int, Int, Int)> = [], trail: List<(Int, Int, Int)> = [] }
+
+// Where a plan is refused, and why.
+type Fault = out_of_order(Int) | not_open(Int) | short(Int, List<Gap>)
+
+// A fresh hold's terms are the days that it lasts, and whether it's single-capture.
+fn Model.play(edit self, parcels: [Parcel], terms: (Few, Bool)?) -> Played {
+  for at, parcel in parcels {
+    if parcels[..at].any(other => other.day > parcel.day) { fail Fault.out_of_order(at + 1) }
+    for line, open in @open {
+      asked = parcels[..at + 1].sum(each => each.quantities[line])
+      if asked > open { fail Fault.not_open(at + 1) }
+    }
+  }
+
+  start = @today
+  var played = Played {}
+  for at, parcel in parcels {
+    @today = start + parcel.day
+    lacking = @lacking(parcel.quantities)
+    if not lacking.is_empty() {
+      (days, is_single) = terms else fail Fault.short(at + 1, lacking)
+      served = if is_single {
+        [parcel]
+      } else {
+        parcels[at..].filter(each => start + each.day < @today + days)
+      }
+
+      card = Card {
+        number: @cards.size + 1,
+        kind: if is_single { :single_capture_hold } else { :hold },
+        expiry: @today + days,
+        left: served.sum(each => price_of(each.quantities)) - @funds(),
+      }
+
+      played.holds.push((card.number, card.left, card.expiry))
+      @cards.push(card)
+    }
+
+    played.trail.append(@ship(parcel.quantities))
+  }
+
+  played
+}
+
 // ## Rehearsals
 
 type Small = Int where 1 <= it <= 40
@@ -137,8 +189,18 @@ type Few = Int where 1 <= it <= 3
 type Which = Int where 1 <= it <= 4
 type Picks = List<(Which, Few)> where 1 <= it.size <= 3
 
+// Each shipment of a plan is some days after the one before it. A step back puts it out of order.
+type Wait = Int where -1 <= it <= 2
+type Stops = List<(Wait, Picks)> where 1 <= it.size <= 6
+
 // A method that's added with no count of days never expires.
-type Action = add(Kind, Small, Few?) | next_day | ship(Picks) | refund(Which, Small)
+type Action =
+  | add(Kind, Small, Few?)
+  | next_day
+  | ship(Picks)
+  | refund(Which, Small)
+  | plan(Stops, (Few, Bool)?)
+
 type Actions = List<Action> where it.size <= 16
 
 fn add(edit order: Order, edit model: Model, kind: Kind, amount: Int, days: Int?) {
@@ -149,10 +211,16 @@ fn add(edit order: Order, edit model: Model, kind: Kind, amount: Int, days: Int?
   model.cards.push(Card { number, kind, expiry: expiry else never_expires, left: amount })
 }
 
-fn ship(edit order: Order, edit model: Model, picks: Picks) {
-  items = picks.map(((line, quantity)) => Item { line, quantity })
+fn items_of(picks: Picks) -> List<Item> { picks.map(((line, quantity)) => Item { line, quantity }) }
+
+fn quantities_of(picks: Picks) -> List<Int> {
   var quantities = prices.map(_ => 0)
   for (line, quantity) in picks { quantities[line - 1] += quantity }
+  quantities
+}
+
+fn ship(edit order: Order, edit model: Model, picks: Picks) {
+  (items, quantities) = (items_of(picks), quantities_of(picks))
   if picks.any(((line, _)) => quantities[line - 1] > model.open[line - 1]) {
     expect shipping.ship(order, items) fails :not_open(_)
     return
@@ -179,6 +247,51 @@ fn refund(edit order: Order, edit model: Model, line: Int, amount: Int) {
   order.add_refund(entries)
 }
 
+fn plan(edit order: Order, edit model: Model, stops: Stops, terms: (Few, Bool)?) {
+  var parcels = List<Parcel>(), shipments = List<Planned>(), on = 0
+  for (wait, picks) in stops {
+    on = max(on + wait, 0)
+    parcels.push(Parcel { day: on, quantities: quantities_of(picks) })
+    shipments.push(Planned { after_seconds: on * 86_400, items: items_of(picks) })
+  }
+
+  fresh_hold = terms.map(((days, single_capture)) => {
+    HoldTerms { card: "visa", expires_in_seconds: days * 86_400, single_capture }
+  })
+
+  var after = copy model
+  outcome = planning.play(order, Plan { shipments, fresh_hold }) catch refusal {
+    fault: Fault = match refusal.cause {
+      :other(other) if other.client_code() == "out_of_order" => :out_of_order(refusal.position)
+      :shipment(:not_open(_)) => :not_open(refusal.position)
+      :shipment(:short(gaps)) => :short(refusal.position, gaps)
+      else => panic("these plans break no other rule")
+    }
+
+    _ = after.play(parcels, terms) catch expected {
+      expect fault == expected
+      return
+    }
+
+    panic("the model plays this plan")
+  }
+
+  played = after.play(parcels, terms)
+  expect trail(outcome.order.captures[order.captures.size..]) == played.trail
+  expect outcome.order.methods[order.methods.size..].map(hold => {
+    (hold.number, Int(hold.amount), hold.expires_at)
+  }) == played.holds.map(((number, amount, expiry)) => (number, amount, some(day(expiry))))
+
+  for (number, amount, _) in played.holds {
+    expect played.trail.sum(((_, method, cents)) => if method == number { cents } else { 0 })
+      == amount
+  }
+
+  expect outcome.order.now == day(after.today)
+  order = outcome.order
+  model = after
+}
+
 fn rehearse(actions: [Action]) {
   var order = order_of(prices.map(price => (price, ordered)), []), model = Model {}
   for action in actions {
@@ -190,6 +303,7 @@ fn rehearse(actions: [Action]) {
       }
       :ship(picks) => ship(edit order, edit model, picks)
       :refund(line, amount) => refund(edit order, edit model, line, amount)
+      :plan(stops, terms) => plan(edit order, edit model, stops, terms)
     }
 
     expect coverage.needs_hold(order) == model.lacking(model.open)
@@ -214,4 +328,24 @@ fn random_action(edit rng: random.Rng) -> Action {
 test "and so they are over long rehearsals" (seed: u32) {
   var rng = random.new(seed)
   for _ in 0..5 { rehearse(List.filled_by(40, _ => random_action(edit rng))) }
+}
+
+fn random_plan(edit rng: random.Rng) -> Action {
+  stops = List.filled_by(1 + rng.below(6), _ => {
+    wait: Wait = if rng.below(30) == 0 { -1 } else { rng.below(5) / 2 }
+    picks: Picks = List.filled_by(1 + rng.below(2), _ => (1 + rng.below(4), 1))
+    (wait, picks)
+  })
+
+  :plan(stops, if rng.below(6) == 0 { none } else { (1 + rng.below(3), rng.below(4) == 0) })
+}
+
+// A long rehearsal soon ships all of its goods, so these have only a few steps before each plan.
+test "and so are the fresh holds of plans, each of which is captured in full" (seed: u32) {
+  var rng = random.new(seed)
+  for _ in 0..20 {
+    rehearse(List.filled_by(14, at => {
+      if at % 7 == 6 { random_plan(edit rng) } else { random_action(edit rng) }
+    }))
+  }
 }
