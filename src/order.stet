@@ -179,6 +179,14 @@ pub fn Order.method(self, number: Int) -> read Method {
 
 pub fn Order.shipment_count(self) -> Int { @shipped.last()?.shipment else 0 }
 
+pub fn Order.shipment(self, number: Int) -> Shipment {
+  Shipment {
+    number,
+    shipped: @shipped.filter(row => row.shipment == number),
+    captures: @captures.filter(entry => entry.event == number),
+  }
+}
+
 pub fn Order.refund_count(self) -> Int { @refunds.last()?.event else 0 }
 
 pub fn Order.open_quantity(self, line: Line) -> Int {

@@ -14,8 +14,11 @@ pub type Delay = Int where it >= 0
 pub data Planned { after_seconds: Delay, items: Items }
 pub type Schedule = List<Planned> where 1 <= it.size <= max_shipments
 
+// The database would refuse a NUL, and a forecast doesn't ask it.
+pub type Card = Label where not it.contains("\0"), "can't have a NUL"
+
 pub data HoldTerms {
-  card: Label,
+  card: Card,
   expires_in_seconds: Seconds = steps.usual_hold_seconds,
   single_capture: Bool = false,
 }
@@ -29,7 +32,7 @@ pub Plan is Json
 pub data Placed { method: Int, shipment: Int, funds: Cents }
 
 // Where a plan lies in its order's history. With the order, that's enough to show all of it.
-pub data Span { start: Mark, end: Mark, fresh_holds: List<Placed> }
+pub data Span { began: Moment, first_shipment: Int, end: Mark, fresh_holds: List<Placed> }
 
 pub data Outcome { order: Order, span: Span }
 
@@ -56,7 +59,8 @@ pub fn play(start: Order, plan: Plan) -> Outcome {
     if placed is some(hold) { fresh_holds.push(hold) }
   }
 
-  span = Span { start: start.mark(), end: order.mark(), fresh_holds }
+  first_shipment = start.shipment_count() + 1
+  span = Span { began: start.now, first_shipment, end: order.mark(), fresh_holds }
   Outcome { order, span }
 }
 

@@ -8,11 +8,12 @@ import server/owned
 import server/verbs { Verbs }
 import ./access
 import ./ledger { Locked }
-import ./order { Amount, Kind, Line, Mark, Price, Quantity, max_lines, max_refunds }
+import ./order { Amount, Kind, Line, Mark, Order, Price, Quantity, max_lines, max_refunds }
+import ./planning { Plan }
 import ./refunding
 import ./shipping
 import ./steps { Items, Label, Seconds }
-import ./views { Declined, MethodView, OrderView, RefundView, ShipmentView }
+import ./views { Declined, MethodView, OrderView, PlanView, RefundView, ShipmentView }
 
 // A `change` is one transaction. If it's sent again with the same idempotency-key header, it gets
 // the first reply.
@@ -25,6 +26,10 @@ pub fn add_routes(edit router: http.Router<Text>) {
   router.change("POST /orders/:id/gift-cards", add_gift_card)
   router.change("POST /orders/:id/shipments", add_shipment)
   router.change("POST /orders/:id/refunds", add_refund)
+}
+
+pub fn add_plan_routes(edit router: http.Router<Text>) {
+  router.with_errors(plan_errors, group => { group.query("POST /orders/:id/forecast", forecast) })
 }
 
 // ## Orders
@@ -160,6 +165,51 @@ fn add_shipment(
 
   locked.add_shipment(edit tx, shipment)
   :funded(views.of_shipment(locked.order, shipment))
+}
+
+// ## Plans
+
+fn forecast(developer: SignedIn<Text>, edit tx: Tx, id: Int, plan: Plan) -> PlanView {
+  order = ledger.load(edit tx, developer, id)
+  outcome = planning.play(order, plan) catch refusal { fail refused(order, refusal) }
+  views.of_plan(outcome.order, outcome.span)
+}
+
+// What the step would get by hand, and its shipment's place in the plan.
+data PlanRefused is Json {
+  error: Text,
+  code: Text,
+  unfunded: views.Shortfall? = none,
+  position: Int,
+}
+
+// An error has no room for `position` or `unfunded`, so its whole body is attached to it.
+fn refused(order: Order, refusal: planning.Refusal) -> error.Error {
+  position = refusal.position
+  by_hand = match refusal.cause {
+    :other(other) => other
+    :shipment(:no_such_line(line)) => steps.no_such_line(line)
+    :shipment(:not_open(line)) => steps.not_open(line)
+    :shipment(:short(gaps)) => {
+      Declined { error: message, code, unfunded } = views.declined(order, gaps)
+      return with_body(error.new(402), PlanRefused { error: message, code, unfunded, position })
+    }
+  }
+
+  with_body(by_hand, PlanRefused {
+    error: by_hand.public_message(),
+    code: by_hand.client_code(),
+    position,
+  })
+}
+
+fn with_body(take failure: error.Error, body: PlanRefused) -> error.Error {
+  error.with_attachment(failure, "body", json.encode(body).into_bytes())
+}
+
+fn plan_errors(_: http.Request, failure: error.Error) -> http.Response {
+  (_, body) = failure.attachments().first() else fail failure
+  http.json(failure.status, body.utf8() else panic("JSON is text"))
 }
 
 // ## Refunds

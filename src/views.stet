@@ -1,11 +1,13 @@
 // What the API shows of an order.
+import format { Flat }
 import json { Json }
 import server/row_ids { Id }
 import ./access { Orders }
-import ./coverage { Gap }
+import ./coverage { Gap, Goods }
 import ./order {
   Entry, Kind, Line, Method, Order, Shipment, line_total, max_total, method_total, sum_of,
 }
+import ./planning { Placed, Span }
 
 // ## Orders
 
@@ -186,13 +188,14 @@ pub fn of_method(order: Order, method: Method) -> MethodView {
 
 // ## Shipments
 
-pub data ShipmentView is Json {
+pub data ShipmentView is Json { trail: Flat<Trail>, needs_hold: Shortfall }
+
+pub data Trail is Json {
   shipment: Int,
   at: Moment,
   amount: Int,
   captures: List<Capture>,
   lines: List<ShippedLine>,
-  needs_hold: Shortfall,
 }
 
 // What one method was charged for the whole shipment.
@@ -202,18 +205,27 @@ pub data Share { method: Int, amount: Int }
 
 // `order` is as it is after the shipment.
 pub fn of_shipment(order: Order, shipment: Shipment) -> ShipmentView {
-  proved require sum_of(shipment.captures) <= max_total
+  proved require shipment.shipped.size > 0 and sum_of(shipment.captures) <= max_total
   claim never panics
   claim shows(result.needs_hold, order, coverage.needs_hold(order))
+
+  ShipmentView {
+    trail: Flat(trail_of(order, shipment)),
+    needs_hold: of_gaps(order, coverage.needs_hold(order)),
+  }
+}
+
+fn trail_of(order: Order, shipment: Shipment) -> Trail {
+  proved require sum_of(shipment.captures) <= max_total
 
   var captures = List<Capture>()
   for method in order.methods {
     if of_capture(method, shipment) is some(capture) { captures.push(capture) }
   }
 
-  ShipmentView {
+  Trail {
     shipment: shipment.number,
-    at: order.now,
+    at: time_of(shipment),
     amount: total(shipment.captures),
     captures,
     lines: shipment.shipped.map(row => {
@@ -224,8 +236,11 @@ pub fn of_shipment(order: Order, shipment: Shipment) -> ShipmentView {
         funding: shares(shipment.captures.filter(entry => entry.line == row.line)),
       }
     }),
-    needs_hold: of_gaps(order, coverage.needs_hold(order)),
   }
+}
+
+fn time_of(shipment: Shipment) -> Moment {
+  shipment.shipped.first()?.at else panic("a shipment has at least one line")
 }
 
 fn of_capture(method: Method, shipment: Shipment) -> Capture? {
@@ -239,6 +254,74 @@ fn of_capture(method: Method, shipment: Shipment) -> Capture? {
 
 fn shares(entries: [Entry]) -> List<Share> {
   entries.map(entry => Share { method: entry.method, amount: entry.amount })
+}
+
+// ## Plans
+
+pub data PlanView is Json {
+  shipments: List<Trail>,
+  fresh_holds: List<FreshHold>,
+  lapses: List<Lapse>,
+  needs_hold: Shortfall,
+}
+
+pub data FreshHold {
+  method: Int,
+  at: Moment,
+  amount: Int,
+  expires_at: Moment?,
+  shipment: Int,
+  unfunded: Shortfall,
+}
+
+pub data Lapse { method: Int, at: Moment, amount: Int }
+
+// `order` is as it is after the plan.
+pub fn of_plan(order: Order, span: Span) -> PlanView {
+  var shipments = List<Trail>()
+  for number in span.first_shipment..=order.shipment_count() {
+    shipments.push(trail_of(order, order.shipment(number)))
+  }
+
+  PlanView {
+    shipments,
+    fresh_holds: span.fresh_holds.map(placed => of_fresh_hold(order, placed)),
+    lapses: lapses_since(order, span.began),
+    needs_hold: of_gaps(order, coverage.needs_hold(order)),
+  }
+}
+
+fn of_fresh_hold(order: Order, placed: Placed) -> FreshHold {
+  hold = order.method(placed.method)
+  shipment = order.shipment(placed.shipment)
+  goods = order.lines.map(line => {
+    quantity = shipment.shipped.first_where(row => row.line == line.number)?.quantity else 0
+    Goods { line: line.number, unit_price: line.unit_price, quantity }
+  })
+
+  FreshHold {
+    method: hold.number,
+    at: time_of(shipment),
+    amount: hold.amount,
+    expires_at: hold.expires_at,
+    shipment: shipment.number,
+    unfunded: of_gaps(order, coverage.gaps(goods, placed.funds)),
+  }
+}
+
+// A plan has no refunds, so what's in an expired method is what it had when it expired.
+fn lapses_since(order: Order, began: Moment) -> List<Lapse> {
+  lapses = order.methods.filter_map(method => {
+    at = try method.expires_at
+    amount = order.balance(method)
+    if began < at <= order.now and amount > 0 {
+      Lapse { method: method.number, at, amount }
+    } else {
+      none
+    }
+  })
+
+  lapses.sorted_by(lapse => (lapse.at, lapse.method))
 }
 
 // ## Refunds
