@@ -188,5 +188,32 @@ pub Migrations is db.Schema {
     // place.
     db_rules.on_delete("line_is_kept", "line", "false"),
     db_rules.on_delete("method_is_kept", "method", "false"),
+
+    // A plan captures at several times and moves the clock, all in one commit. So a capture has to
+    // be no earlier than the clock as it's added, and no later than the clock at the commit. A rule
+    // only sees the commit, which is why the first half is a trigger.
+    db.step(
+      "capture_is_not_backdated",
+      """
+        create function refuse_backdated_capture() returns trigger language plpgsql as $$ begin
+          if exists (select 1 from added c join orders o on o.id = c.order_id where c.at < o.clock) then
+            raise check_violation using message = 'a capture is earlier than its order''s clock';
+          end if;
+          return null;
+        end $$;
+        create trigger capture_is_not_backdated after insert on capture
+          referencing new table as added for each statement execute function refuse_backdated_capture()
+        """,
+    ),
+    db_rules.on_insert(
+      "captured_by_now_and_before_expiry",
+      "capture",
+      """
+        new.at <= (select o.clock from orders o where o.id = new.order_id)
+        and not exists (select 1 from method m
+          where m.order_id = new.order_id and m.number = new.method and m.expires_at <= new.at)
+        """,
+    ),
+    db_rules.drop("captured_before_expiry"),
   ]
 }

@@ -918,6 +918,31 @@ fn is_edit_saved(statements: [sql.Statement]) -> Bool {
   true
 }
 
+// Saves a capture at some seconds from order 1's clock, and then advances that.
+fn is_timed_capture_saved(method: Int, seconds: Int, advance: Int) -> Bool {
+  (offset, moved) = (Duration.from_seconds(seconds), Duration.from_seconds(advance))
+  is_edit_saved([
+    "insert into shipped select id, 1, 1, 1, clock + {offset} from orders",
+    """
+      insert into capture (order_id, event, line, method, amount, at)
+      select id, 1, 1, {method}, 10, clock + {offset} from orders
+      """,
+    "update orders set clock = clock + {moved}",
+  ])
+}
+
+test "the database itself takes a capture only at a time that its commit's clock passes through" {
+  with_server(() => {
+    order = new_order(admin(), [(10, 5)])
+    _ = (order.hold(99, 60), order.hold(99, 70), order.advance(60))
+    expect not is_timed_capture_saved(1, seconds: -1, advance: 0)  // before the hold expired
+    expect not is_timed_capture_saved(2, seconds: -1, advance: 20)
+    expect not is_timed_capture_saved(2, seconds: 1, advance: 0)
+    expect not is_timed_capture_saved(2, seconds: 10, advance: 20)  // as the hold expires
+    expect is_timed_capture_saved(2, seconds: 9, advance: 20)
+  })
+}
+
 test "the database itself refuses to rewrite an order's history, or to turn back its clock" {
   with_server(() => {
     order = new_order(admin(), [(10, 2), (0, 1)])
