@@ -9,6 +9,7 @@ import ./order {
   Entry, Line, Lines, Mark, Method, Methods, Order, Shipment, Shipped, admits_refund,
   admits_shipment, max_methods,
 }
+import ./planning { Plan, Span }
 
 data Header is Row { id: Int, clock: Moment }
 
@@ -89,4 +90,22 @@ pub fn Locked.add_refund(edit self, edit tx: Tx, entries: [Entry]) {
 
   @order.add_refund(entries)
   _ = tx.insert_all(access.refunds(@developer).under_parent(@order.id), entries)
+}
+
+// Plays the whole plan before it saves any of it, so a refusal writes nothing.
+pub fn Locked.carry_out(edit self, edit tx: Tx, plan: Plan) -> Span {
+  before = @order.mark()
+  planning.Outcome { order, span } = take planning.play(@order, plan)
+  @order = order
+  id = @order.id
+  _ = tx.insert_all(access.methods(@developer).under_parent(id), @order.methods[before.methods..])
+  _ = tx.insert_all(access.shipped(@developer).under_parent(id), @order.shipped[before.shipped..])
+  _ = tx.insert_all(
+    access.captures(@developer).under_parent(id),
+    @order.captures[before.captures..],
+  )
+
+  // This has to come last, since the database refuses a capture that's earlier than the clock.
+  tx.must_change("update {access.orders(@developer)} set clock = {@order.now} where id = {id}")
+  span
 }

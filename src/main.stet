@@ -24,6 +24,7 @@ claim never uses Db.write except [
   ledger.Locked.add_method,
   ledger.Locked.add_shipment,
   ledger.Locked.add_refund,
+  ledger.Locked.carry_out,
   developers.add_developer,
   developers.replace_token,
 ]
@@ -34,7 +35,8 @@ claim before ledger.lock inside routes.advance_clock,
     routes.add_hold,
     routes.add_gift_card,
     routes.add_shipment,
-    routes.add_refund {
+    routes.add_refund,
+    routes.carry_out {
   ledger.lock never called
 }
 

@@ -488,7 +488,7 @@ fn usual_plan(fresh_hold: Str? = some(visa)) -> Text {
 }
 
 // The routes that take a plan.
-const plan_routes: List<Text> = ["forecast"]
+const plan_routes: List<Text> = ["forecast", "plans"]
 
 fn moment_at(reply: Reply, path: Str) -> Moment {
   time.parse(reply.text_at(path)) else panic("a reply's times can be read")
@@ -663,6 +663,90 @@ test "a plan needs 1 to 200 well-formed shipments, and its fresh hold has no amo
   })
 }
 
+// ## Carrying out a plan
+
+test "a plan does what its forecast said, once, and leaves ordinary holds and shipments" {
+  with_server(() => {
+    order = usual_order()
+    last_day = order.day(14)
+    forecast = order.with_key("k").post("forecast", usual_plan())
+    done = order.with_key("k").post("plans", usual_plan())
+    expect done.status() == 201 and done.body == forecast.body
+    shown = order.get()
+    expect shown.json_at("now") == last_day and shown.int_at("captured") == 15_000
+    expect shown.int_at("methods.size") == 4 and shown.text_at("methods.3.label") == "visa"
+    expect shares_at(order.refund(3, 3500), "returned") == [(4, 2000), (1, 1000), (3, 500)]
+
+    before = order.get().body
+    repeat = order.with_key("k").post("plans", usual_plan())
+    expect repeat.status() == 201 and repeat.body == done.body
+    expect refusal_of(order.post("plans", usual_plan())) == (409, "not_open", 1)
+    expect order.with_key("k").post("plans", usual_plan(none)).text_at("code") == "key_reused"
+    expect order.get().body == before
+  })
+}
+
+test "a refused plan doesn't use up its key, and a repeat isn't swayed by what has happened since" {
+  with_server(() => {
+    order = usual_order()
+    plan = plan_of([(1, 1, 1), (8, 3, 1)])
+    expect order.with_key("k").post("plans", plan).status() == 402
+    _ = order.post("gift-cards", `{"code":"g","amount":1500,"expires_in_seconds":864000}`)
+    done = order.with_key("k").post("plans", plan)
+    expect done.status() == 201 and done.int_at("needs_hold.amount") == 11_000
+
+    _ = (order.refund(3, 2000), order.advance(5 * a_day))
+    expect order.post("plans", plan_of([(0, 2, 1), (9, 1, 1)], visa)).status() == 201
+    expect order.with_key("k").post("plans", plan).body == done.body
+  })
+}
+
+test "plans that race each other, their own repeats, a shipment and a forecast each happen whole" {
+  with_server(() => {
+    (order, keyed, shared) = (usual_order(), usual_order(), usual_order())
+    expect tasks.map_index(3, _ => order.post("plans", usual_plan()).status()).sorted()
+      == [201, 409, 409]
+
+    forecast = keyed.post("forecast", usual_plan()).body
+    repeats = tasks.map_index(3, _ => keyed.with_key("k").post("plans", usual_plan()))
+    expect repeats.all(reply => reply.status() == 201 and reply.body == forecast)
+    expect [order, keyed].all(each => each.get().int_at("methods.size") == 4)
+
+    expected = shared.post("forecast", usual_plan()).body
+    replies = simulate(only: [], () => tasks.map_index(3, at => match at {
+      0 => shared.post("plans", usual_plan())
+      1 => shared.ship([(3, 1)])
+      else => shared.post("forecast", usual_plan())
+    }))
+
+    shown = shared.get()
+    expect [(201, 409, 15_000, 4), (409, 201, 2000, 2)].has(
+      (
+        replies[0].status(),
+        replies[1].status(),
+        shown.int_at("captured"),
+        shown.int_at("methods.size"),
+      )
+    )
+    expect replies[2].body == expected or replies[2].text_at("code") == "not_open"
+  })
+}
+
+test "whatever fails, a plan is saved whole or not at all, and a retry gets its forecast" {
+  set_time_limit(5m)
+  with_server(() => {
+    order = usual_order()
+    (before, last_day) = (order.get().body, order.day(14))
+    forecast = order.post("forecast", usual_plan())
+    _ = simulate(() => order.with_key("k").post("plans", usual_plan()))
+    between = order.get().body
+    expect order.with_key("k").post("plans", usual_plan()).body == forecast.body
+    after = order.get()
+    expect between == before or between == after.body
+    expect after.json_at("now") == last_day and after.int_at("captured") == 15_000
+  })
+}
+
 // ## Races between different routes
 
 test "a shipment that races its hold's expiry is captured in time, or refused" {
@@ -767,12 +851,13 @@ fn write_each(order: Rehearsal, round: Int) -> List<Reply> {
     order.with_key("{round} shipment").ship([(1, 1), (2, 1), (3, 1)]),
     order.with_key("{round} refund").refund(1, 4),
     order.with_key("{round} advance").advance(2),
+    order.with_key("{round} plan").post("plans", plan_of([(0, 2, 9), (1, 3, 9)], visa)),
   ]
 }
 
 test "what a write keeps for retries doesn't grow with the history, and gives its first reply" {
   with_server(() => {
-    order = new_order(admin(), List.filled(3, (10, 50)))
+    order = new_order(admin(), List.filled(3, (10, 150)))
     var firsts = List<List<Reply>>(), costs = List<Int>()
     for round in 0..12 {
       before = kept_bytes()
@@ -785,7 +870,7 @@ test "what a write keeps for retries doesn't grow with the history, and gives it
 
     shown = order.get().body
     for round, replies in firsts {
-      expect replies.map(reply => reply.status()) == [201, 201, 201, 201, 200]
+      expect replies.map(reply => reply.status()) == [201, 201, 201, 201, 200, 201]
       expect write_each(order, round).map(reply => reply.body) == replies.map(reply => reply.body)
     }
 
@@ -1205,6 +1290,7 @@ fn set_up_developer(name: Str) -> Customer {
   for _ in 0..2 {
     order = new_order(developer, [(100, 50)])
     _ = (order.hold(5000), order.ship([(1, 1)]), order.refund(1, 1))
+    for route in plan_routes { _ = order.post(route, plan_of([(0, 1, 1)], visa)) }
   }
 
   _ = developer.get("/orders?after={developer.get("/orders?limit=1").text_at("next")}")
@@ -1235,6 +1321,8 @@ test "a developer can't tell what has happened to another's order" {
     // These would succeed on her order in one world, and fail in the other.
     intruder = Rehearsal { client: bo, path: hers.path }
     _ = (intruder.gift_card(60), intruder.ship([(2, 1)]), intruder.refund(1, 1))
+    for route in plan_routes { _ = intruder.post(route, plan_of([(0, 1, 1)], visa)) }
     _ = (his.with_key("k").gift_card(60), his.ship([(1, 1)]), his.refund(1, 1))
+    for route in plan_routes { _ = his.post(route, plan_of([(0, 1, 1)], visa)) }
   })
 }

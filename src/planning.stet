@@ -33,6 +33,7 @@ pub data Placed { method: Int, shipment: Int, funds: Cents }
 
 // Where a plan lies in its order's history. With the order, that's enough to show all of it.
 pub data Span { began: Moment, first_shipment: Int, end: Mark, fresh_holds: List<Placed> }
+pub Span is Json { is_saved = true }
 
 pub data Outcome { order: Order, span: Span }
 

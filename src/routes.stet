@@ -9,7 +9,7 @@ import server/verbs { Verbs }
 import ./access
 import ./ledger { Locked }
 import ./order { Amount, Kind, Line, Mark, Order, Price, Quantity, max_lines, max_refunds }
-import ./planning { Plan }
+import ./planning { Plan, Span }
 import ./refunding
 import ./shipping
 import ./steps { Items, Label, Seconds }
@@ -29,7 +29,10 @@ pub fn add_routes(edit router: http.Router<Text>) {
 }
 
 pub fn add_plan_routes(edit router: http.Router<Text>) {
-  router.with_errors(plan_errors, group => { group.query("POST /orders/:id/forecast", forecast) })
+  router.with_errors(plan_errors, group => {
+    group.query("POST /orders/:id/forecast", forecast)
+    group.change_then("POST /orders/:id/plans", carry_out, show_carried_out)
+  })
 }
 
 // ## Orders
@@ -173,6 +176,25 @@ fn forecast(developer: SignedIn<Text>, edit tx: Tx, id: Int, plan: Plan) -> Plan
   order = ledger.load(edit tx, developer, id)
   outcome = planning.play(order, plan) catch refusal { fail refused(order, refusal) }
   views.of_plan(outcome.order, outcome.span)
+}
+
+// The reply can be megabytes, so only the plan's place in the history is kept for retries.
+fn carry_out(
+  developer: SignedIn<Text>,
+  edit tx: Tx,
+  id: Int,
+  plan: Plan,
+) -> http.Noted<db.NoNote, Span> {
+  var locked = ledger.lock(edit tx, developer, id)
+  span = locked.carry_out(edit tx, plan) catch planning.Refusal(refusal) {
+    fail refused(locked.order, refusal)
+  }
+
+  http.Noted { note: (), reply: span }
+}
+
+fn show_carried_out(developer: SignedIn<Text>, edit tx: Tx, span: Span) -> Created<PlanView>? {
+  Created(views.of_plan(ledger.load_as_of(edit tx, developer, span.end), span))
 }
 
 // What the step would get by hand, and its shipment's place in the plan.
