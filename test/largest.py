@@ -102,6 +102,48 @@ def repeat_of_long_reply(order):
     assert call(order, expect=200) == latest
 
 
+def forecast_and_carry_out(order, plan):
+    """Returns the reply, which is the same from both routes and from a repeat on the other copy."""
+    before = call(order, expect=200)
+    forecast = call(f"{order}/forecast", plan, 200)
+    assert call(order, expect=200) == before
+    assert call(f"{order}/plans", plan, key=order) == forecast
+    assert call(f"{order}/plans", plan, copy=1, key=order) == forecast
+    methods = call(order, expect=200)["methods"]
+    assert all(methods[hold["method"] - 1]["captured"] == hold["amount"] for hold in forecast["fresh_holds"])
+    return forecast
+
+
+def plan_of(count, quantity, lifetime):
+    """Each shipment has every line, and they're a second apart."""
+    shipments = [{"after_seconds": at, **items(range(1, 101), quantity)} for at in range(count)]
+    return {"shipments": shipments, "fresh_hold": {"card": "🫖" * 100, "expires_in_seconds": lifetime}}
+
+
+def largest_plans():
+    # The most money, the most fresh holds and the longest reply.
+    reply = forecast_and_carry_out(new_order([(10**8, 10**4)] * 100), plan_of(200, 50, 2))
+    assert [len(hold["unfunded"]["lines"]) for hold in reply["fresh_holds"]] == [100] * 100
+    assert sum(shipment["amount"] for shipment in reply["shipments"]) == 10**14
+
+    # Every method stays in date, so each shipment has to work out all of their balances.
+    order = new_order([(3, 200)] * 100)
+    for number in range(99):
+        call(f"{order}/gift-cards", {"code": f"gift {number}", "amount": 1})
+    assert len(forecast_and_carry_out(order, plan_of(200, 1, 200))["fresh_holds"]) == 1
+
+    # No set of the single-capture holds fits a shipment, so each search is as long as it can be.
+    order = new_order([(101, 200)] * 100)
+    for _ in range(20):
+        call(f"{order}/holds", {"card": "visa", "amount": 1000, "single_capture": True})
+    forecast_and_carry_out(order, plan_of(200, 1, 4))
+
+
+def plan_after_long_trail(order, count):
+    shipments = [{"after_seconds": 0, **items(range(3, 101))}] * count
+    assert forecast_and_carry_out(order, {"shipments": shipments})["shipments"][-1]["shipment"] == 200
+
+
 def two_copies_race():
     order = new_order([(10, 100)])
     call(f"{order}/holds", {"card": "visa", "amount": 75})
@@ -122,7 +164,10 @@ def main():
         two_copies_race()
         most_money()
         longest_search()
-        repeat_of_long_reply(wide_trail(55))  # slow/longest_trail.py goes on to the limit.
+        largest_plans()
+        order = wide_trail(55)  # slow/longest_trail.py goes on to the limit.
+        repeat_of_long_reply(order)
+        plan_after_long_trail(order, 144)
         print("slowest replies, in seconds:", slowest)
     finally:
         for server in servers:
