@@ -219,6 +219,7 @@ pub fn method_total(entries: [Entry], method: Int) -> Int {
 
 pub fn line_total(entries: [Entry], line: Int) -> Int {
   proved require sum_of(entries) <= max_total
+  claim never panics
   claim result == paid_for(entries, line)
 
   entries.sum(entry => if entry.line == line { entry.amount } else { 0 })

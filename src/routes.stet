@@ -207,6 +207,8 @@ data PlanRefused is Json {
 
 // An error has no room for `position` or `unfunded`, so its whole body is attached to it.
 fn refused(order: Order, refusal: planning.Refusal) -> error.Error {
+  proved require if refusal.cause is :shipment(:short(gaps)) { views.can_show(order, gaps) }
+
   position = refusal.position
   by_hand = match refusal.cause {
     :other(other) => other

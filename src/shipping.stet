@@ -13,19 +13,19 @@ pub data Item { line: Int, quantity: Quantity }
 
 pub type Refusal = no_such_line(Int) | not_open(Int) | short(List<Gap>)
 
-spec fn units_asked(items: [Item], line: Int) -> Int {
+pub spec fn units_asked(items: [Item], line: Int) -> Int {
   claim result >= 0
 
   items.sum(item => if item.line == line { item.quantity } else { 0 })
 }
 
-spec fn are_open(order: Order, items: [Item]) -> Bool {
+pub spec fn are_open(order: Order, items: [Item]) -> Bool {
   (every item in items { 1 <= item.line <= order.lines.size }) and every line in order.lines {
     units_shipped(order.shipped, line.number) + units_asked(items, line.number) <= line.quantity
   }
 }
 
-spec fn cost_of(order: Order, items: [Item]) -> Int {
+pub spec fn cost_of(order: Order, items: [Item]) -> Int {
   claim if are_open(order, items) { 0 <= result <= max_total }
 
   order.lines.sum(line => line.unit_price * units_asked(items, line.number))

@@ -102,13 +102,14 @@ spec fn shows(shortfall: Shortfall, order: Order, gaps: [Gap]) -> Bool {
     }
 }
 
-spec fn can_show(order: Order, gaps: [Gap]) -> Bool {
+pub spec fn can_show(order: Order, gaps: [Gap]) -> Bool {
   (every gap in gaps { 1 <= gap.line <= order.lines.size and gap.amount > 0 })
     and gaps.sum(gap => gap.amount) <= max_total
 }
 
 fn of_gaps(order: Order, gaps: [Gap]) -> Shortfall {
   proved require can_show(order, gaps)
+  claim never panics
   claim shows(result, order, gaps)
 
   Shortfall {
@@ -205,17 +206,17 @@ pub data Share { method: Int, amount: Int }
 
 // `order` is as it is after the shipment.
 pub fn of_shipment(order: Order, shipment: Shipment) -> ShipmentView {
-  proved require shipment.shipped.size > 0 and sum_of(shipment.captures) <= max_total
+  proved require sum_of(shipment.captures) <= max_total
   claim never panics
   claim shows(result.needs_hold, order, coverage.needs_hold(order))
 
   ShipmentView {
-    trail: Flat(trail_of(order, shipment)),
+    trail: Flat(trail_of(order, shipment, order.now)),
     needs_hold: of_gaps(order, coverage.needs_hold(order)),
   }
 }
 
-fn trail_of(order: Order, shipment: Shipment) -> Trail {
+fn trail_of(order: Order, shipment: Shipment, at: Moment) -> Trail {
   proved require sum_of(shipment.captures) <= max_total
 
   var captures = List<Capture>()
@@ -225,7 +226,7 @@ fn trail_of(order: Order, shipment: Shipment) -> Trail {
 
   Trail {
     shipment: shipment.number,
-    at: time_of(shipment),
+    at,
     amount: total(shipment.captures),
     captures,
     lines: shipment.shipped.map(row => {
@@ -237,10 +238,6 @@ fn trail_of(order: Order, shipment: Shipment) -> Trail {
       }
     }),
   }
-}
-
-fn time_of(shipment: Shipment) -> Moment {
-  shipment.shipped.first()?.at else panic("a shipment has at least one line")
 }
 
 fn of_capture(method: Method, shipment: Shipment) -> Capture? {
@@ -278,9 +275,12 @@ pub data Lapse { method: Int, at: Moment, amount: Int }
 
 // `order` is as it is after the plan.
 pub fn of_plan(order: Order, span: Span) -> PlanView {
+  claim shows(result.needs_hold, order, coverage.needs_hold(order))
+
   var shipments = List<Trail>()
   for number in span.first_shipment..=order.shipment_count() {
-    shipments.push(trail_of(order, order.shipment(number)))
+    shipment = order.shipment(number)
+    shipments.push(trail_of(order, shipment, time_of(shipment)))
   }
 
   PlanView {
@@ -289,6 +289,10 @@ pub fn of_plan(order: Order, span: Span) -> PlanView {
     lapses: lapses_since(order, span.began),
     needs_hold: of_gaps(order, coverage.needs_hold(order)),
   }
+}
+
+fn time_of(shipment: Shipment) -> Moment {
+  shipment.shipped.first()?.at else panic("a shipment has at least one line")
 }
 
 fn of_fresh_hold(order: Order, placed: Placed) -> FreshHold {
