@@ -1,8 +1,13 @@
 // Playing a plan of shipments on a copy of an order, and placing the fresh holds that it needs.
 import error
 import json { Json }
-import ./order { Amount, Mark, Method, Order, grew_from, max_shipments, max_total, units_shipped }
+import ./choice
+import ./order {
+  max_methods, Shipment, paid_by, paid_for, spendable, sum_of, usable, Amount, Mark, Method, Order,
+  grew_from, max_shipments, max_total, units_shipped,
+}
 import ./purse { Cents }
+import ./rules
 import ./shipping { Item, are_open, cost_of, units_asked }
 import ./views
 import ./steps { Items, Label, Seconds }
@@ -51,11 +56,49 @@ pub fn play(start: Order, plan: Plan) -> Outcome {
 
   claim if fails Refusal { cause: :shipment(:short(gaps)), .. } { views.can_show(start, gaps) }
 
+  // Every fresh hold is captured in full, and there are none unless the plan allows them.
+  claim if succeeds {
+    every hold in result.order.methods[start.methods.size..] {
+      paid_by(result.order.captures, hold.number) == hold.amount
+    }
+  }
+
+  claim if succeeds and plan.fresh_hold is none { result.order.methods == start.methods }
+  claim if fails Refusal { cause: :shipment(:short(_)), .. } { plan.fresh_hold is none }
+
+  // All of it happens: each shipment, just its goods, and the clock's move to the last one's time.
+  claim if succeeds {
+    result.order.shipment_count() == start.shipment_count() + plan.shipments.size <= max_shipments
+  }
+
+  claim if succeeds {
+    every line in start.lines {
+      units_shipped(result.order.shipped, line.number)
+        == units_shipped(start.shipped, line.number) + units_planned(plan.shipments, line.number)
+    }
+  }
+
+  claim if succeeds {
+    is_after(result.order.now, start.now, plan.shipments[plan.shipments.size - 1].after_seconds)
+  }
+
   stops = check_times_and_goods(start, plan.shipments)
   var order = copy start, fresh_holds = List<Placed>()
   for at, stop in stops {
     invariant grew_from(order, start) and order.refunds == start.refunds
     invariant order.now == if at == 0 { start.now } else { stops[at - 1].at }
+    invariant order.shipment_count() == start.shipment_count() + at
+    invariant at == 0 or order.shipment_count() <= max_shipments
+    invariant if plan.fresh_hold is none { order.methods == start.methods }
+    invariant every line in start.lines {
+      units_shipped(order.shipped, line.number)
+        == units_shipped(start.shipped, line.number)
+          + units_planned(plan.shipments[..at], line.number)
+    }
+
+    invariant every hold in order.methods[start.methods.size..] {
+      will_be_emptied(hold, order, stops[at..], plan.fresh_hold)
+    }
 
     placed = ship_at(edit order, stop, stops[at + 1..], plan.fresh_hold) catch failure {
       fail Refusal {
@@ -154,13 +197,40 @@ fn set_aside(edit open: List<Int>, order: Order, items: Items) {
 
 // Takes the steps that a developer would by hand, and returns the fresh hold if one was needed.
 fn ship_at(edit order: Order, stop: Stop, later: [Stop], terms: HoldTerms?) -> Placed? {
-  proved require stop.at >= order.now and stop.price + total(later) <= max_total
+  proved require order.now <= stop.at and every next in later { stop.at <= next.at }
+  proved require stop.price == cost_of(order, stop.items) <= max_total - total(later)
   claim grew_from(order, old order) and order.refunds == (old order).refunds
   claim order.now == stop.at
-  claim if fails shipping.Refusal(:short(gaps)) { views.can_show(old order, gaps) }
+  claim if terms is none { order.methods == (old order).methods }
+  claim if fails shipping.Refusal(:short(gaps)) {
+    terms is none and views.can_show(old order, gaps)
+  }
 
+  claim if succeeds {
+    order.shipment_count() == (old order).shipment_count() + 1 <= max_shipments
+  }
+
+  claim if succeeds {
+    every line in order.lines {
+      units_shipped(order.shipped, line.number)
+        == units_shipped((old order).shipped, line.number) + units_asked(stop.items, line.number)
+    }
+  }
+
+  claim if succeeds {
+    every hold in order.methods {
+      if hold.number > (old order).methods.size
+          or will_be_emptied(hold, old order, [stop] + later, terms) {
+        will_be_emptied(hold, order, later, terms)
+      }
+    }
+  }
+
+  spec earlier = order
   order.set_clock(stop.at)
   steps.check_room_for_shipment(order)
+  spec unaided = order
+  proof outlasts_the_wait(earlier, unaided, [stop] + later, terms)
 
   var placed: Placed? = none
   funds = order.funds()
@@ -168,9 +238,36 @@ fn ship_at(edit order: Order, stop: Stop, later: [Stop], terms: HoldTerms?) -> P
     hold = fresh_hold(order, given, stop.price - funds, later)
     placed = Placed { method: hold.number, shipment: order.shipment_count() + 1, funds }
     order.add_method(hold)
+    prove usable(order) == funds + order.methods[unaided.methods.size].amount
   }
 
-  order.add_shipment(shipping.ship(order, stop.items))
+  spec funded = order
+  shipment = shipping.ship(order, stop.items)
+  order.add_shipment(shipment)
+  proof spends_its_price(funded, order, shipment, stop.items)
+  proof stays_on_course(funded, order, stop, later, terms)
+
+  // The new hold has to pay, so each earlier fresh hold, which goes before it, is emptied.
+  prove if placed is some(new) {
+    paid_by(shipment.captures, new.method) >= stop.price - funds > 0
+  }
+
+  prove every hold in unaided.methods {
+    if placed is not none and will_be_emptied(hold, unaided, [stop] + later, terms) {
+      paid_by(order.captures, hold.number) == hold.amount
+    }
+  } by {
+    if placed is some(new)
+        and will_be_emptied(hold, unaided, [stop] + later, terms)
+        and paid_by(unaided.captures, hold.number) != hold.amount {
+      prove choice.goes_before(hold, funded.methods[new.method - 1])
+    }
+  }
+
+  prove if placed is some(new) {
+    will_be_emptied(order.methods[new.method - 1], order, later, terms)
+  }
+
   placed
 }
 
@@ -178,6 +275,13 @@ fn ship_at(edit order: Order, stop: Stop, later: [Stop], terms: HoldTerms?) -> P
 fn fresh_hold(order: Order, terms: HoldTerms, lacking: Amount, later: [Stop]) -> Method {
   proved require lacking + total(later) <= max_total
   claim never panics
+  claim if succeeds {
+    result.number == order.methods.size + 1 <= max_methods
+      and result.kind == steps.hold_kind(terms.single_capture)
+      and result.expires_at is some(end)
+      and is_after(end, order.now, terms.expires_in_seconds)
+      and result.amount == lacking + if terms.single_capture { 0 } else { due_before(later, end) }
+  }
 
   kind = steps.hold_kind(terms.single_capture)
   var hold = steps.next_method(order, kind, terms.card, lacking, terms.expires_in_seconds)
@@ -200,8 +304,16 @@ spec fn value_of(open: [Int], order: Order) -> Int {
   order.lines.sum(line => line.unit_price * (open.get(line.number - 1) else 0))
 }
 
+spec fn units_planned(shipments: [Planned], line: Int) -> Int {
+  shipments.sum(planned => units_asked(planned.items, line))
+}
+
+spec fn is_after(time: Moment, start: Moment, seconds: Int) -> Bool {
+  (time - start).micros() == seconds * 1_000_000
+}
+
 spec fn is_stop_for(stop: Stop, planned: Planned, order: Order) -> Bool {
-  (stop.at - order.now).micros() == planned.after_seconds * 1_000_000
+  is_after(stop.at, order.now, planned.after_seconds)
     and stop.items == planned.items
     and stop.price == cost_of(order, stop.items)
 }
@@ -209,5 +321,97 @@ spec fn is_stop_for(stop: Stop, planned: Planned, order: Order) -> Bool {
 spec fn are_in_order(stops: [Stop]) -> Bool {
   every later in 0..stops.size {
     every at in 0..later { stops[at].at <= stops[later].at }
+  }
+}
+
+spec fn due_before(stops: [Stop], end: Moment) -> Int {
+  claim result >= 0
+
+  stops.sum(stop => if stop.at < end { stop.price } else { 0 })
+}
+
+// The hold has been captured in full. Or else the shipments that it lasts for will take all of the
+// usable money, and a later fresh hold wouldn't expire sooner, so would only pay once it's empty.
+spec fn will_be_emptied(hold: Method, order: Order, stops: [Stop], terms: HoldTerms?) -> Bool {
+  if paid_by(order.captures, hold.number) == hold.amount { return hold.kind != :gift_card }
+  hold.kind == :hold
+    and terms is some(given)
+    and not given.single_capture
+    and hold.expires_at is some(end)
+    and 0 < (end - order.now).micros() <= given.expires_in_seconds * 1_000_000
+    and usable(order) <= due_before(stops, end)
+}
+
+// ## Proofs
+
+// A hold with money left has a shipment to come before it expires, and waiting adds no money.
+proof fn outlasts_the_wait(before: Order, after: Order, stops: [Stop], terms: HoldTerms?) {
+  require before.now <= after.now and every stop in stops { after.now <= stop.at }
+  require after.methods == before.methods
+    and after.captures == before.captures
+    and after.refunds == before.refunds
+  claim every hold in before.methods {
+    if will_be_emptied(hold, before, stops, terms) { will_be_emptied(hold, after, stops, terms) }
+  } by {
+    prove 0 <= spendable(before, hold) <= usable(before)
+    prove if hold.expires_at is some(end) and end <= after.now { due_before(stops, end) == 0 }
+  }
+
+  prove usable(after) <= usable(before)
+}
+
+// A shipment takes at least as much from the usable money as from what's due.
+proof fn stays_on_course(
+  before: Order,
+  after: Order,
+  stop: Stop,
+  later: [Stop],
+  terms: HoldTerms?,
+) {
+  require grew_from(after, before) and after.now == before.now and after.methods == before.methods
+  require usable(after) <= usable(before) - stop.price
+  claim every hold in before.methods {
+    if will_be_emptied(hold, before, [stop] + later, terms) {
+      will_be_emptied(hold, after, later, terms)
+    }
+  } by {
+    prove paid_by(before.captures, hold.number) <= paid_by(after.captures, hold.number)
+  }
+}
+
+// A shipment uses up at least its price. So no method is left with more than the others could
+// spare.
+proof fn spends_its_price(before: Order, after: Order, shipment: Shipment, items: [Item]) {
+  require after.now == before.now
+    and after.methods == before.methods
+    and after.refunds == before.refunds
+  require after.captures == before.captures + shipment.captures
+  require rules.are_known(shipment.captures, before.lines, before.methods)
+  require every line in before.lines {
+    paid_for(shipment.captures, line.number) == line.unit_price * units_asked(items, line.number)
+  }
+
+  require every method in before.methods {
+    paid_by(shipment.captures, method.number) <= spendable(before, method)
+  }
+
+  claim usable(after) <= usable(before) - cost_of(before, items)
+  claim every method in before.methods {
+    spendable(before, method) - paid_by(shipment.captures, method.number)
+      <= usable(before) - cost_of(before, items)
+  }
+
+  spec captures = shipment.captures
+  rules.sum_by_key(captures, before.lines.size, entry => entry.line, entry => entry.amount)
+  rules.sum_by_key(captures, before.methods.size, entry => entry.method, entry => entry.amount)
+  prove before.lines.map(line => line.number) == range_list(1, before.lines.size + 1)
+  prove before.methods.map(method => method.number) == range_list(1, before.methods.size + 1)
+  prove sum_of(captures) == before.lines.sum(line => paid_for(captures, line.number))
+  prove sum_of(captures) == cost_of(before, items)
+  prove sum_of(captures) == before.methods.sum(method => paid_by(captures, method.number))
+  prove before.methods.sum(method => spendable(before, method) - paid_by(captures, method.number))
+    == usable(before) - cost_of(before, items)
+  prove every method in before.methods {
+    spendable(after, method) <= spendable(before, method) - paid_by(captures, method.number)
   }
 }

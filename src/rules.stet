@@ -133,7 +133,12 @@ pub proof fn bound_the_totals(
 }
 
 // A sum can be added up one key at a time.
-proof fn sum_by_key(entries: [Entry], last: Int, key: fn(Entry) -> Int, term: fn(Entry) -> Int) {
+pub proof fn sum_by_key(
+  entries: [Entry],
+  last: Int,
+  key: fn(Entry) -> Int,
+  term: fn(Entry) -> Int,
+) {
   require every entry in entries { 1 <= key(entry) <= last }
   claim entries.sum(term)
     == range_list(1, last + 1)
