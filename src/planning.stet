@@ -256,12 +256,6 @@ fn ship_at(edit order: Order, stop: Stop, later: [Stop], terms: HoldTerms?) -> P
     if placed is not none and will_be_emptied(hold, unaided, [stop] + later, terms) {
       paid_by(order.captures, hold.number) == hold.amount
     }
-  } by {
-    if placed is some(new)
-        and will_be_emptied(hold, unaided, [stop] + later, terms)
-        and paid_by(unaided.captures, hold.number) != hold.amount {
-      prove choice.goes_before(hold, funded.methods[new.method - 1])
-    }
   }
 
   prove if placed is some(new) {
@@ -352,12 +346,7 @@ proof fn outlasts_the_wait(before: Order, after: Order, stops: [Stop], terms: Ho
     and after.refunds == before.refunds
   claim every hold in before.methods {
     if will_be_emptied(hold, before, stops, terms) { will_be_emptied(hold, after, stops, terms) }
-  } by {
-    prove 0 <= spendable(before, hold) <= usable(before)
-    prove if hold.expires_at is some(end) and end <= after.now { due_before(stops, end) == 0 }
   }
-
-  prove usable(after) <= usable(before)
 }
 
 // A shipment takes at least as much from the usable money as from what's due.
