@@ -35,6 +35,7 @@ None.
 - A plan's times and goods are one check, so the earliest shipment with either fault is reported. If it has both, its time is.
 - A planned shipment that would be the order's 201st gets `too_many_shipments` even if it lacks money, as it does by hand. A fresh hold that would expire after the year 9999 gets `too_far_ahead`, but only if it's needed, and along with the order's limits.
 - A plan whose body is malformed, as with a negative `after_seconds` or a quantity of 0, gets the usual 400. That names the `field`, and has no `position`.
+- A plan's body may be up to 4 MiB, which is about twice the largest plan with indentation. Past that it gets 413.
 - A forecast ignores an `Idempotency-Key`, and doesn't use it up.
 - The admin's token also works as a developer's, with orders of its own. It can't see anyone else's, though the admin can issue a token that does.
 - A request that's already under way when its token is replaced may still finish.

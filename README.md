@@ -1,6 +1,6 @@
 # Partial Capture Sandbox
 
-An HTTP service for rehearsing orders that ship in pieces and are paid in several ways. You create an order, give it card holds and gift cards, advance its clock and submit shipments. The service chooses what to capture, returns a line-by-line funding trail, and lists the open goods that need a fresh hold. No real money moves.
+An HTTP service for rehearsing orders that ship in pieces and are paid in several ways. You create an order, give it card holds and gift cards, advance its clock and submit shipments. The service chooses what to capture, returns a line-by-line funding trail, and lists the open goods that need a fresh hold. If you know the shipping dates, it forecasts the whole plan, or carries it out. No real money moves.
 
 ## Running it
 It needs Postgres 14 or later. `stet build` writes the program to tmp/main, which creates its tables when it starts.
@@ -46,6 +46,8 @@ Money is in whole cents. An order's lines, methods (its holds and gift cards), s
 | `POST /orders/:id/gift-cards` | `code`, `amount`, `expires_in_seconds?` (never) | The method |
 | `POST /orders/:id/clock` | `advance_seconds` | The order |
 | `POST /orders/:id/shipments` | `items`, each with `line` and `quantity` | Its `captures`, each line's `funding`, and the order's `needs_hold` |
+| `POST /orders/:id/forecast` | A plan (below) | What would happen. Nothing changes |
+| `POST /orders/:id/plans` | The same | The same, once it has all been done |
 | `POST /orders/:id/refunds` | `line`, `amount` | What was `returned` to each method |
 | `GET /healthz` | | 200 |
 
@@ -55,7 +57,7 @@ A refusal has an `error` and changes nothing. These also have a `code`:
 
 | Status | Code |
 |-|-|
-| 400 | `no_such_line`, `too_far_ahead` (after the year 9999) |
+| 400 | `no_such_line`, `too_far_ahead` (after the year 9999), `out_of_order` (a plan's times) |
 | 402 | `insufficient_funds`, with the shipment's `unfunded` lines |
 | 409 | `not_open` (more than is left to ship), `exceeds_funding` (more than is left to refund), `duplicate_gift_card`, `admin_token_is_a_setting` |
 | 409 | `too_many_methods` (100 an order), `too_many_single_capture_holds` (20 open at once), `too_many_shipments` (200), `too_many_refunds` (500) |
@@ -68,6 +70,32 @@ An order has up to 100 lines, each of up to 10,000 units at up to $1,000,000.
 - `needs_hold` gives the money that's usable now to the open lines in order, and lists what it doesn't reach. It counts a single-capture hold in full, as if the rest of the order shipped together.
 - A refund goes first to the method that paid for the line last.
 
+## Plans
+`needs_hold` knows only today. A forecast says which shipments will lack money, and which fresh holds to place.
+
+    ID=$(api /orders '{"lines": [{"sku": "mug", "unit_price": 1500, "quantity": 2}]}' | grep -o '[0-9]*' | head -1)
+    api /orders/$ID/holds '{"card": "visa", "amount": 3000}'
+
+    # The hold lapses on day 7, so the mug that ships on day 10 needs a fresh one.
+    PLAN='{"fresh_hold": {"card": "visa"}, "shipments": [
+      {"after_seconds": 86400, "items": [{"line": 1, "quantity": 1}]},
+      {"after_seconds": 864000, "items": [{"line": 1, "quantity": 1}]}]}'
+    api /orders/$ID/forecast "$PLAN"
+    api /orders/$ID/plans "$PLAN"
+
+A plan has 1 to 200 `shipments`, each with `items` and `after_seconds`, which counts from the order's clock and can't be less than the one before. It needn't cover all open goods. Its `fresh_hold?` has `card`, `expires_in_seconds?` and `single_capture?`, as for a hold.
+
+Each shipment is played at its time, as it would be by hand. If it would be declined for lack of money, a fresh hold is placed just before it. That's for the price of this shipment and of each later one before the hold's expiry, less the money that's usable then. A single-capture one is for only what this shipment lacks. Carrying out a plan leaves ordinary holds and shipments, and the clock at the last shipment's time.
+
+| In the reply | |
+|-|-|
+| `shipments` | Each one's usual reply, without `needs_hold` |
+| `fresh_holds` | Each one's `method`, `at`, `amount` and `expires_at`, the `shipment` that it precedes, and the `unfunded` that this shipment's 402 would have had |
+| `lapses` | The `method`, `at` and `amount` of money that expires after the order's clock and no later than the last shipment. Earliest first, then by number |
+| `needs_hold` | The order's, after the last shipment |
+
+If any step would be refused by hand, the whole plan gets that refusal, with the shipment's `position` in the plan, from 1. So with no `fresh_hold`, a short shipment gets 402. All of the times and goods are checked before any money or limit, and each check reports its earliest fault. The largest plan takes under a second to forecast, and two or three to carry out.
+
 ## What's checked
 **Proved,** of the functions that decide a shipment, a refund and `needs_hold`:
 - A shipment never takes a hold past its amount or overdraws a gift card, captures nothing that has expired, and never captures a single-capture hold that an earlier shipment did.
@@ -77,19 +105,25 @@ An order has up to 100 lines, each of up to 10,000 units at up to $1,000,000.
 - The amount in `needs_hold` is the open goods' price less the usable money, or zero if that covers them. It lists exactly the lines that the money doesn't reach, in order, each with what it lacks and the fewest units that are worth that much. A 402's `unfunded` does the same for the goods that were asked for.
 - None of those functions panics, and nor do the ones that make their replies. That leaves out running out of memory, time or stack. The search among single-capture holds goes a level deeper for each one that's open, and the limit of 20 on those is only tested.
 
+**Proved,** of the function that plays a plan, which both routes use, and which funds each shipment by the function above:
+- Every fresh hold is captured in full by its plan, and none is placed unless the plan has a `fresh_hold`. A plan that has one is never refused for lack of money.
+- A plan that's accepted adds as many shipments as it lists, within the order's limit, ships in all just the units that it lists of each line, refunds nothing, and leaves the clock at its last shipment's time.
+
 **Proved,** of every route, including any that's added later:
-- After any number of holds, gift cards, advances, shipments and refunds, an order's whole history keeps the rules in src/rules.stet. No more has shipped than was ordered, each line has been charged for just what has shipped, no method is overdrawn or captured late, a single-capture hold has paid for only one shipment, and no method has had more back for a line than it gave.
+- After any number of holds, gift cards, advances, shipments, plans and refunds, an order's whole history keeps the rules in src/rules.stet. No more has shipped than was ordered, each line has been charged for just what has shipped, no method is overdrawn or captured late, a single-capture hold has paid for only one shipment, and no method has had more back for a line than it gave.
 - Each shipment and refund has a new number, the history is only added to, and the clock never goes back.
-- An order can be rebuilt exactly as it was at any earlier point, which lets a repeated advance get its first reply without that being stored. That the route asks for the right point is only tested.
+- An order can be rebuilt exactly as it was at any earlier point, which lets a repeated advance or plan get its first reply without that being stored. That the route asks for the right point is only tested.
 - None of the program's own sums overflows, and none of its indexes is out of range.
 
-**Where the proofs stop.** They can't see what a SQL statement does. The compiler checks that nothing writes to the database but src/ledger.stet and the admin's two routes. Each of the ledger's writes is proved of the order in memory, and no handler can lock a second copy of it. But that it saves those same rows, and that its lock keeps other requests out, is only tested. So the history's rules are **checked on every load**, by a check that's proved to pass exactly the histories that keep them. An order that fails gets 500. At the other end, the proofs stop before a handler picks a status and writes the JSON.
+**Where the proofs stop.** They can't see what a SQL statement does. The compiler checks that nothing writes to the database but src/ledger.stet and the admin's two routes, and that a forecast only reads. Each of the ledger's writes is proved of the order in memory, and no handler can lock a second copy of it. But that it saves those same rows, and that its lock keeps other requests out, is only tested. So the history's rules are **checked on every load**, by a check that's proved to pass exactly the histories that keep them. An order that fails gets 500. At the other end, the proofs stop before a handler picks a status and writes the JSON.
 
-**Checked by the database at each commit:** the limits on captures and refunds above, that each shipped line is fully funded, that no more ships than was ordered, that a clock never goes back, and that no line, method, shipment, capture or refund is edited or deleted.
+**Checked by the database at each commit:** the limits on captures and refunds above, that each shipped line is fully funded, that no more ships than was ordered, that a clock never goes back, that no capture is backdated or ahead of the clock, and that no line, method, shipment, capture or refund is edited or deleted.
 
 **Only tested:**
 - Which single-capture holds are chosen, and that they're filled first. src/model.tests compares every trail of long random rehearsals with a model that tries every set.
+- That a forecast is just what happens by hand, and what its plan then does. src/main.tests follows random forecasts by hand, and src/model.tests plays plans too.
+- Which plans are refused, and at which position. That a fresh hold is placed only when it's needed, and is as large as it should be. A plan's `fresh_holds`, with their `unfunded`, and its `lapses`.
 - That each handler passes on what was asked, saves it and sends the answer. The fields of a reply, other than `needs_hold` and `unfunded`.
-- Loading and saving, the quotas, and that a refusal saves nothing.
+- Loading and saving, an order's limits, that a refusal saves nothing, and that a plan is saved whole or not at all.
 - Retries of each write under /orders and how much is kept for them, crashes, and races between requests and between copies.
 - That developers are kept apart, that a replaced token stops working, and that no reply depends on what has happened to another's order. Orders' ids come from one counter, so they do show how many orders others have made.
