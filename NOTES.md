@@ -1,10 +1,10 @@
 # Notes
 
 ## Open questions
-None.
+- Should a single-capture hold that has had its capture accept any resize? The ticket says that an emptied hold that's raised is open again, but rule 2 forbids a second capture, and lowering it would take back money that was already `released`. For now every resize of one gets `cannot_resize`, even to the same amount or to just what was captured.
 
 ## Rules that must always hold
-1. A card is never charged more than its hold, and a gift card never pays more than is on it.
+1. A card is never charged more than its hold, as that was last resized, and a gift card never pays more than is on it.
 2. Nothing is captured once it has expired, and a single-capture hold is captured only once.
 3. A shipment is funded to the cent, or refused with nothing charged. It's refused for lack of money only if the money really isn't there.
 4. Goods are never shipped or charged for twice, even if a request is retried or races another.
@@ -16,6 +16,8 @@ None.
 10. A forecast is exactly what happens if it's followed by hand, or its plan is carried out, with nothing else changed.
 11. A forecast changes nothing, and a plan happens whole, once, or not at all.
 12. Every fresh hold that a plan places is captured in full by that plan.
+13. A resize charges nothing, refunds nothing, and changes no other method.
+14. A refused resize changes nothing, and a retried one happens once.
 
 ## Other rules
 - The clock, holds and gift cards belong to one order, so two orders can't share a gift card.
@@ -32,6 +34,9 @@ None.
 - A refund is of money alone, and doesn't reopen the goods. It's allowed after its methods have expired.
 - A refund to a gift card can be spent again, until the card expires. If it has expired, it still gets its part, which counts as `released`. A refund to a hold goes to its card, and doesn't revive the hold.
 - A method is `open` while it can pay, `spent` once it's empty or has had its single capture, and otherwise `expired`. Its `released` is the money that expired or that a single capture gave up.
+- A hold can be lowered to just what has been captured from it, which leaves it `spent`. Any lower gets `cannot_resize`, by rule 1. Refunds to it don't make room.
+- A plan's fresh hold can be resized afterward, like any other. A repeat of that plan, or of an advance, still shows the amounts that it first did.
+- A refused resize doesn't count toward the 200, and nor does a repeat under the same key.
 - A plan's times and goods are one check, so the earliest shipment with either fault is reported. If it has both, its time is.
 - A planned shipment that would be the order's 201st gets `too_many_shipments` even if it lacks money, as it does by hand. A fresh hold that would expire after the year 9999 gets `too_far_ahead`, but only if it's needed, and along with the order's limits.
 - A plan whose body is malformed, as with a negative `after_seconds` or a quantity of 0, gets the usual 400. That names the `field`, and has no `position`.
