@@ -67,7 +67,7 @@ fn is_within_balances(methods: Methods, captures: [Entry], refunds: [Entry]) -> 
   repaid = tally(refunds, methods.size + 1, entry => entry.method, entry => entry.amount)
   methods.all(method => {
     restored = if method.kind == :gift_card { repaid[method.number] } else { 0 }
-    paid[method.number] <= restored + method.amount
+    paid[method.number] <= restored + method.initial_amount
   })
 }
 

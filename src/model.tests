@@ -207,7 +207,7 @@ fn add(edit order: Order, edit model: Model, kind: Kind, amount: Int, days: Int?
   number = model.cards.size + 1
   expiry = days.map(count => model.today + count)
   expires_at = expiry.map(on => day(on))
-  order.add_method(Method { number, kind, label: "visa", amount, expires_at })
+  order.add_method(Method { number, kind, label: "visa", initial_amount: amount, expires_at })
   model.cards.push(Card { number, kind, expiry: expiry else never_expires, left: amount })
 }
 
@@ -279,7 +279,7 @@ fn plan(edit order: Order, edit model: Model, stops: Stops, terms: (Few, Bool)?)
   played = after.play(parcels, terms)
   expect trail(outcome.order.captures[order.captures.size..]) == played.trail
   expect outcome.order.methods[order.methods.size..].map(hold => {
-    (hold.number, Int(hold.amount), hold.expires_at)
+    (hold.number, Int(hold.initial_amount), hold.expires_at)
   }) == played.holds.map(((number, amount, expiry)) => (number, amount, some(day(expiry))))
 
   for (number, amount, _) in played.holds {

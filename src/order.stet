@@ -23,9 +23,16 @@ pub type Kind = hold | single_capture_hold | gift_card
 pub Kind is Json
 pub Kind is Row
 
-// A way to pay. The label is the pretend card's name, or the gift card's code.
-pub data Method { number: Int, kind: Kind, label: Text, amount: Amount, expires_at: Moment? }
-pub Method is Row
+// A way to pay, as it was added. The label is the pretend card's name, or the gift card's code.
+pub data Method {
+  number: Int,
+  kind: Kind,
+  label: Text,
+  initial_amount: Amount,
+  expires_at: Moment?,
+}
+
+pub Method is Row { initial_amount as "amount" }
 
 // How many of one line's units left in one shipment.
 pub data Shipped { shipment: Int, line: Int, quantity: Quantity, at: Moment }
@@ -243,7 +250,7 @@ pub fn Order.funds(self) -> Int {
 // What a shipment could take from this one.
 pub fn Order.available(self, method: Method) -> Int {
   claim result == spendable(self, method)
-  claim if @methods.has(method) { 0 <= result <= method.amount }
+  claim if @methods.has(method) { 0 <= result <= method.initial_amount }
 
   if method.has_expired(@now) { 0 } else { @balance(method) }
 }
@@ -252,9 +259,9 @@ pub fn Order.available(self, method: Method) -> Int {
 pub fn Order.balance(self, method: Method) -> Int {
   captured = method_total(@captures, method.number)
   match method.kind {
-    :hold => method.amount - captured
-    :single_capture_hold => if captured == 0 { method.amount } else { 0 }
-    :gift_card => method.amount - captured + method_total(@refunds, method.number)
+    :hold => method.initial_amount - captured
+    :single_capture_hold => if captured == 0 { method.initial_amount } else { 0 }
+    :gift_card => method.initial_amount - captured + method_total(@refunds, method.number)
   }
 }
 
@@ -341,7 +348,7 @@ pub spec fn spendable(order: Order, method: Method) -> Int {
   is_closed = method.kind == :single_capture_hold and paid_by(order.captures, method.number) > 0
   restored = if method.kind == :gift_card { paid_by(order.refunds, method.number) } else { 0 }
   if is_in_date and not is_closed {
-    method.amount + restored - paid_by(order.captures, method.number)
+    method.initial_amount + restored - paid_by(order.captures, method.number)
   } else {
     0
   }

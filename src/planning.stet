@@ -59,7 +59,7 @@ pub fn play(start: Order, plan: Plan) -> Outcome {
   // Every fresh hold is captured in full, and there are none unless the plan allows them.
   claim if succeeds {
     every hold in result.order.methods[start.methods.size..] {
-      paid_by(result.order.captures, hold.number) == hold.amount
+      paid_by(result.order.captures, hold.number) == hold.initial_amount
     }
   }
 
@@ -238,7 +238,7 @@ fn ship_at(edit order: Order, stop: Stop, later: [Stop], terms: HoldTerms?) -> P
     hold = fresh_hold(order, given, stop.price - funds, later)
     placed = Placed { method: hold.number, shipment: order.shipment_count() + 1, funds }
     order.add_method(hold)
-    prove usable(order) == funds + order.methods[unaided.methods.size].amount
+    prove usable(order) == funds + order.methods[unaided.methods.size].initial_amount
   }
 
   spec funded = order
@@ -254,7 +254,7 @@ fn ship_at(edit order: Order, stop: Stop, later: [Stop], terms: HoldTerms?) -> P
 
   prove every hold in unaided.methods {
     if placed is not none and will_be_emptied(hold, unaided, [stop] + later, terms) {
-      paid_by(order.captures, hold.number) == hold.amount
+      paid_by(order.captures, hold.number) == hold.initial_amount
     }
   }
 
@@ -274,13 +274,14 @@ fn fresh_hold(order: Order, terms: HoldTerms, lacking: Amount, later: [Stop]) ->
       and result.kind == steps.hold_kind(terms.single_capture)
       and result.expires_at is some(end)
       and is_after(end, order.now, terms.expires_in_seconds)
-      and result.amount == lacking + if terms.single_capture { 0 } else { due_before(later, end) }
+      and result.initial_amount
+        == lacking + if terms.single_capture { 0 } else { due_before(later, end) }
   }
 
   kind = steps.hold_kind(terms.single_capture)
   var hold = steps.next_method(order, kind, terms.card, lacking, terms.expires_in_seconds)
   if not terms.single_capture {
-    hold.amount += later.sum(stop => if hold.has_expired(stop.at) { 0 } else { stop.price })
+    hold.initial_amount += later.sum(stop => if hold.has_expired(stop.at) { 0 } else { stop.price })
   }
 
   hold
@@ -327,7 +328,7 @@ spec fn due_before(stops: [Stop], end: Moment) -> Int {
 // The hold has been captured in full. Or else the shipments that it lasts for will take all of the
 // usable money, and a later fresh hold wouldn't expire sooner, so would only pay once it's empty.
 spec fn will_be_emptied(hold: Method, order: Order, stops: [Stop], terms: HoldTerms?) -> Bool {
-  if paid_by(order.captures, hold.number) == hold.amount { return hold.kind != :gift_card }
+  if paid_by(order.captures, hold.number) == hold.initial_amount { return hold.kind != :gift_card }
   hold.kind == :hold
     and terms is some(given)
     and not given.single_capture

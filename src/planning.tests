@@ -18,7 +18,9 @@ fn plan_of(shipments: [(Int, Int, Int)], fresh_hold: HoldTerms? = none) -> Plan 
 
 // Each fresh hold's amount, and the shipment that it was placed for.
 fn Outcome.holds(self) -> List<(Int, Int)> {
-  @span.fresh_holds.map(placed => (Int(@order.method(placed.method).amount), placed.shipment))
+  @span.fresh_holds.map(
+    placed => (Int(@order.method(placed.method).initial_amount), placed.shipment)
+  )
 }
 
 // The position and the code of a refusal that isn't about a shipment's goods or money.

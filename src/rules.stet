@@ -40,7 +40,8 @@ pub spec fn is_shipped_and_funded(lines: [Line], shipped: [Shipped], captures: [
 pub spec fn is_within_balances(methods: [Method], captures: [Entry], refunds: [Entry]) -> Bool {
   every method in methods {
     paid_by(captures, method.number)
-      <= method.amount + if method.kind == :gift_card { paid_by(refunds, method.number) } else { 0 }
+      <= method.initial_amount
+        + if method.kind == :gift_card { paid_by(refunds, method.number) } else { 0 }
   }
 }
 

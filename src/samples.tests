@@ -16,7 +16,13 @@ pub fn order_of(lines: [(Int, Int)], methods: [(Kind, Int, Int?)]) -> Order {
 
   for at, (kind, amount, expires) in methods {
     expires_at = expires.map(on => day(on))
-    order.add_method(Method { number: at + 1, kind, label: "visa", amount, expires_at })
+    order.add_method(Method {
+      number: at + 1,
+      kind,
+      label: "visa",
+      initial_amount: amount,
+      expires_at,
+    })
   }
 
   order

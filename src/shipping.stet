@@ -101,7 +101,7 @@ pub fn ship(order: Order, items: [Item]) -> Shipment {
     every method in order.methods {
       if method.kind != :gift_card and paid_by(result.captures, method.number) > 0 {
         paid_by(order.captures, method.number) + paid_by(result.captures, method.number)
-          <= method.amount
+          <= method.initial_amount
       }
     }
   }
@@ -110,7 +110,7 @@ pub fn ship(order: Order, items: [Item]) -> Shipment {
     every method in order.methods {
       if method.kind == :gift_card and paid_by(result.captures, method.number) > 0 {
         paid_by(order.captures, method.number) + paid_by(result.captures, method.number)
-          <= method.amount + paid_by(order.refunds, method.number)
+          <= method.initial_amount + paid_by(order.refunds, method.number)
       }
     }
   }

@@ -52,7 +52,7 @@ pub fn next_method(
   }
 
   expires_at = lifetime.map(seconds => later(order.now, seconds))
-  Method { number: order.methods.size + 1, kind, label, amount, expires_at }
+  Method { number: order.methods.size + 1, kind, label, initial_amount: amount, expires_at }
 }
 
 // ## Shipments

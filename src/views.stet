@@ -171,7 +171,7 @@ pub fn of_method(order: Order, method: Method) -> MethodView {
     method: method.number,
     kind: method.kind,
     label: method.label,
-    amount: method.amount,
+    amount: method.initial_amount,
     expires_at: method.expires_at,
     status: if available > 0 {
       :open
@@ -183,7 +183,7 @@ pub fn of_method(order: Order, method: Method) -> MethodView {
     available,
     captured,
     refunded,
-    released: method.amount + restored - captured - available,
+    released: method.initial_amount + restored - captured - available,
   }
 }
 
@@ -245,7 +245,7 @@ fn of_capture(method: Method, shipment: Shipment) -> Capture? {
 
   amount = method_total(shipment.captures, method.number)
   if amount == 0 { return none }
-  released = if method.kind == :single_capture_hold { method.amount - amount } else { 0 }
+  released = if method.kind == :single_capture_hold { method.initial_amount - amount } else { 0 }
   Capture { method: method.number, amount, released }
 }
 
@@ -306,7 +306,7 @@ fn of_fresh_hold(order: Order, placed: Placed) -> FreshHold {
   FreshHold {
     method: hold.number,
     at: time_of(shipment),
-    amount: hold.amount,
+    amount: hold.initial_amount,
     expires_at: hold.expires_at,
     shipment: shipment.number,
     unfunded: of_gaps(order, coverage.gaps(goods, placed.funds)),
