@@ -121,3 +121,15 @@ Refunds is tables.OfParent {
 pub fn refunds(developer: SignedIn<Text>) -> sql.Writable<Refunds, sql.Children> {
   Refunds.under(orders(developer).as_parents()).writable()
 }
+
+pub type Resizes {}
+
+Resizes is tables.OfParent {
+  Parent = Orders
+  name = "resize"
+  parent_column = "order_id"
+}
+
+pub fn resizes(developer: SignedIn<Text>) -> sql.Writable<Resizes, sql.Children> {
+  Resizes.under(orders(developer).as_parents()).writable()
+}

@@ -1,7 +1,8 @@
 // Tests a history against the rules. A proof can't see into the database, so this is where the
 // proofs about an order begin. It runs on every request, and so takes only a few passes.
 import ./order {
-  Entry, Lines, Methods, Shipped, max_lines, max_methods, moved, paid_by, paid_for, units_shipped,
+  Entry, Lines, Methods, Resize, Shipped, max_lines, max_methods, moved, paid_by, paid_for,
+  units_shipped,
 }
 import ./rules
 
@@ -11,14 +12,16 @@ pub fn passes(
   shipped: [Shipped],
   captures: [Entry],
   refunds: [Entry],
+  resizes: [Resize],
 ) -> Bool {
-  claim result == rules.hold(lines, methods, shipped, captures, refunds)
+  claim result == rules.hold(lines, methods, shipped, captures, refunds, resizes)
 
   shipped.all(row => 1 <= row.line <= lines.size)
     and are_known(captures, lines, methods)
     and are_known(refunds, lines, methods)
     and is_shipped_and_funded(lines, shipped, captures)
-    and is_within_balances(methods, captures, refunds)
+    and is_within_balances(methods, captures, refunds, resizes)
+    and are_of_live_holds(resizes, methods)
     and captures.all(entry => not methods[entry.method - 1].has_expired(entry.at))
     and is_captured_once(methods, captures)
     and is_refunded_within_funding(lines, methods, captures, refunds)
@@ -58,16 +61,31 @@ fn is_shipped_and_funded(lines: Lines, shipped: [Shipped], captures: [Entry]) ->
   })
 }
 
-fn is_within_balances(methods: Methods, captures: [Entry], refunds: [Entry]) -> Bool {
+fn is_within_balances(
+  methods: Methods,
+  captures: [Entry],
+  refunds: [Entry],
+  resizes: [Resize],
+) -> Bool {
   proved require every entry in captures { 1 <= entry.method <= methods.size }
   proved require every entry in refunds { 1 <= entry.method <= methods.size }
-  claim result == rules.is_within_balances(methods, captures, refunds)
+  claim result == rules.is_within_balances(methods, captures, refunds, resizes)
 
   paid = tally(captures, methods.size + 1, entry => entry.method, entry => entry.amount)
   repaid = tally(refunds, methods.size + 1, entry => entry.method, entry => entry.amount)
   methods.all(method => {
     restored = if method.kind == :gift_card { repaid[method.number] } else { 0 }
-    paid[method.number] <= restored + method.initial_amount
+    paid[method.number] <= restored + method.amount_after(resizes)
+  })
+}
+
+fn are_of_live_holds(resizes: [Resize], methods: Methods) -> Bool {
+  claim result == rules.are_of_live_holds(resizes, methods)
+
+  resizes.all(resize => {
+    1 <= resize.method <= methods.size
+      and methods[resize.method - 1].kind != :gift_card
+      and not methods[resize.method - 1].has_expired(resize.at)
   })
 }
 

@@ -2,7 +2,12 @@
 import ./order { Amount }
 import ./samples { day, order_of }
 
-data History { shipped: List<Shipped>, captures: List<Entry>, refunds: List<Entry> }
+data History {
+  shipped: List<Shipped>,
+  captures: List<Entry>,
+  refunds: List<Entry>,
+  resizes: List<Resize> = [],
+}
 
 fn entry(event: Int, line: Int, method: Int, amount: Amount) -> Entry {
   Entry { event, line, method, amount, at: day(0) }
@@ -27,7 +32,9 @@ fn passes_after(change: fn(edit History)) -> Bool {
 
   var history = fair_history()
   change(edit history)
-  passes(order.lines, order.methods, history.shipped, history.captures, history.refunds)
+  passes(
+    order.lines, order.methods, history.shipped, history.captures, history.refunds, history.resizes,
+  )
 }
 
 test "a history passes with each method at its limit, or at its last second" {
@@ -64,6 +71,32 @@ test "a refund fails if it's more than its method gave that line" {
   expect passes_after(history => history.refunds.push(entry(3, 1, 1, 4)))
   expect not passes_after(history => history.refunds.push(entry(3, 1, 1, 5)))
   expect not passes_after(history => history.refunds.push(entry(3, 1, 2, 1)))
+}
+
+fn History.resize(edit self, method: Int, amount: Amount, at: Moment = day(0)) {
+  @resizes.push(Resize { number: @resizes.size + 1, method, amount, at })
+}
+
+test "a hold's captures are judged by its last resize, and by no other hold's" {
+  expect not passes_after(history => history.resize(2, 13))
+  expect passes_after(history => {
+    history.resize(2, 15)
+    history.resize(1, 4)
+    history.captures[2].amount = 15
+    history.captures[3].amount = 5
+  })
+
+  expect not passes_after(history => {
+    history.resize(2, 99)
+    history.resize(2, 13)
+    history.resize(1, 99)
+  })
+}
+
+test "a resize fails if it's late, or isn't of a hold" {
+  expect passes_after(history => history.resize(2, 14, day(1) - 1s))
+  expect not passes_after(history => history.resize(2, 14, day(1)))
+  expect not passes_after(history => history.resize(each(0, 3, 4), 99))
 }
 
 test "rows fail if they're out of order, or name a line or a method that isn't there" {

@@ -215,5 +215,49 @@ pub Migrations is db.Schema {
         """,
     ),
     db_rules.drop("captured_before_expiry"),
+
+    // A method's row keeps the amount that it began with, and each resize is a row of its own.
+    db.step(
+      "create_resize",
+      """
+        create table resize (
+          order_id bigint not null references orders,
+          number bigint not null,
+          method bigint not null,
+          amount bigint not null check (amount > 0),
+          at timestamptz not null,
+          primary key (order_id, number),
+          foreign key (order_id, method) references method);
+        create index resize_by_method on resize (order_id, method, number)
+        """,
+    ),
+    db_rules.on_update("resize_is_final", "resize", "false"),
+    db_rules.on_delete("resize_is_kept", "resize", "false"),
+    db_rules.on_insert(
+      "resized_while_live",
+      "resize",
+      """
+        new.at = (select o.clock from orders o where o.id = new.order_id)
+        and exists (select 1 from method m
+          where m.order_id = new.order_id and m.number = new.method
+            and m.kind <> 'gift_card' and new.at < m.expires_at
+            and (m.kind = 'hold' or not exists (select 1 from capture c
+              where c.order_id = new.order_id and c.method = new.method)))
+        """,
+    ),
+    db_rules.always(
+      "captures_within_latest_amount",
+      "method",
+      """
+        coalesce((select z.amount from resize z
+          where z.order_id = method.order_id and z.method = method.number
+          order by z.number desc limit 1), amount)
+        + (select coalesce(sum(r.amount), 0) from refund r
+          where r.order_id = method.order_id and r.method = method.number and method.kind = 'gift_card')
+        >= (select coalesce(sum(c.amount), 0) from capture c
+          where c.order_id = method.order_id and c.method = method.number)
+        """,
+    ),
+    db_rules.drop("captures_within_balance"),
   ]
 }

@@ -6,8 +6,8 @@ import server/http { SignedIn }
 import server/row
 import ./access
 import ./order {
-  Entry, Line, Lines, Mark, Method, Methods, Order, Shipment, Shipped, admits_refund,
-  admits_shipment, max_methods,
+  Entry, Line, Lines, Mark, Method, Methods, Order, Resize, Resizes, Shipment, Shipped,
+  admits_refund, admits_shipment, max_methods,
 }
 import ./planning { Plan, Span }
 
@@ -20,6 +20,9 @@ pub fn load(edit tx: Tx, developer: SignedIn<Text>, id: Int) -> Order {
     tx.all<Line>("select * from {access.lines(developer)} where order_id = {id} order by number")
   methods = tx.all<Method>(
     "select * from {access.methods(developer)} where order_id = {id} order by number"
+  )
+  resizes = tx.all<Resize>(
+    "select * from {access.resizes(developer)} where order_id = {id} order by number"
   )
   Order.restore(
     id,
@@ -35,6 +38,7 @@ pub fn load(edit tx: Tx, developer: SignedIn<Text>, id: Int) -> Order {
     refunds: tx.all<Entry>(
       "select * from {access.refunds(developer)} where order_id = {id} order by id"
     ),
+    resizes: Resizes.of(resizes) else fail damaged(id),
   ) else fail damaged(id)
 }
 

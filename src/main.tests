@@ -1003,6 +1003,42 @@ fn is_edit_saved(statements: [sql.Statement]) -> Bool {
   true
 }
 
+// Saves order 1's next resize behind the server's back, at some seconds from its clock.
+fn is_forged_resize_saved(method: Int, amount: Int, seconds: Int = 0) -> Bool {
+  offset = Duration.from_seconds(seconds)
+  is_edit_saved([
+    """
+      insert into resize
+      select id, (select count(*) + 1 from resize), {method}, {amount}, clock + {offset} from orders
+      """,
+  ])
+}
+
+test "the database itself holds captures to a hold's last resize, and the order shows that" {
+  with_server(() => {
+    order = new_order(admin(), [(10, 5)])
+    _ = (order.hold(15), order.hold(99), order.ship([(1, 1)]))
+    expect not is_forged_resize_saved(1, 9)
+    expect is_forged_resize_saved(1, 99) and is_forged_resize_saved(1, 29)
+    expect is_forged_resize_saved(2, 19)
+    expect order.get().int_at("methods.0.amount") == 29
+    expect order.get().int_at("needs_hold.amount") == 2
+    expect not is_forgery_saved(2, 1, 20) and not is_forgery_saved(2, 2, 20)
+    expect is_forgery_saved(1, 1, 10)
+  })
+}
+
+test "the database itself refuses to resize a gift card, or a hold that's expired or closed" {
+  with_server(() => {
+    order = new_order(admin(), [(10, 5)])
+    _ = (order.hold(50, is_single: true), order.ship([(1, 1)]), order.gift_card(50))
+    _ = (order.hold(50, 60), order.hold(50, 61, is_single: true), order.advance(60))
+    for method in 1..=3 { expect not is_forged_resize_saved(method, 50) }
+    expect not is_forged_resize_saved(3, 50, seconds: -1)
+    expect is_forged_resize_saved(4, 50)
+  })
+}
+
 // Saves a capture at some seconds from order 1's clock, and then advances that.
 fn is_timed_capture_saved(method: Int, seconds: Int, advance: Int) -> Bool {
   (offset, moved) = (Duration.from_seconds(seconds), Duration.from_seconds(advance))
@@ -1073,6 +1109,7 @@ test "no row of any table under an order can be changed or deleted" {
   with_server(() => {
     order = new_order(admin(), [(10, 1), (0, 1), (10, 1)])
     _ = (order.hold(99), order.hold(99), order.ship([(1, 1), (2, 1)]), order.refund(1, 4))
+    expect is_forged_resize_saved(2, 98)
     expect is_edit_saved([
       """
         do $$ declare name text; place tid; change text; begin

@@ -8,6 +8,7 @@ pub const max_lines = 100
 pub const max_methods = 100
 pub const max_shipments = 200
 pub const max_refunds = 500
+pub const max_resizes = 200
 
 // With these limits an order's total is under 2^53, so any client's JSON reader keeps it exact.
 pub const max_total = 100_000_000_000_000
@@ -34,6 +35,10 @@ pub data Method {
 
 pub Method is Row { initial_amount as "amount" }
 
+// A hold's new total, which stands until its next resize.
+pub data Resize { number: Int, method: Int, amount: Amount, at: Moment }
+pub Resize is Row
+
 // How many of one line's units left in one shipment.
 pub data Shipped { shipment: Int, line: Int, quantity: Quantity, at: Moment }
 pub Shipped is Row
@@ -52,8 +57,11 @@ pub type Lines = List<Line>
 pub type Methods = List<Method>
   where it.size <= max_methods and every at, method in it { method.number == at + 1 }
 
-// `now` is the order's own clock. Lines, methods, shipments and refunds are each numbered from 1.
-// No balance is kept: each is worked out from the history, which is oldest first.
+pub type Resizes = List<Resize>
+  where it.size <= max_resizes and every at, resize in it { resize.number == at + 1 }
+
+// `now` is the order's own clock. Lines, methods, shipments, refunds and resizes are each numbered
+// from 1. No balance is kept: each is worked out from the history, which is oldest first.
 pub type Order {
   pub readonly id: Int,
   pub readonly now: Moment,
@@ -62,8 +70,9 @@ pub type Order {
   pub readonly shipped: List<Shipped> = [],
   pub readonly captures: List<Entry> = [],
   pub readonly refunds: List<Entry> = [],
+  pub readonly resizes: Resizes = [],
 }
-  claim rules.hold(@lines, @methods, @shipped, @captures, @refunds)
+  claim rules.hold(@lines, @methods, @shipped, @captures, @refunds, @resizes)
 
   // These follow from the rules, and are why no sum of money overflows.
   claim sum_of(@refunds) <= sum_of(@captures) <= max_total
@@ -87,17 +96,19 @@ pub fn Order.restore(
   take shipped: List<Shipped>,
   take captures: List<Entry>,
   take refunds: List<Entry>,
+  take resizes: Resizes,
 ) -> Order? {
   claim never panics
-  claim (result is not none) == rules.hold(lines, methods, shipped, captures, refunds)
+  claim (result is not none) == rules.hold(lines, methods, shipped, captures, refunds, resizes)
   claim if result is some(order) {
     (order.id, order.now, order.lines, order.methods) == (id, now, lines, methods)
       and (order.shipped, order.captures, order.refunds) == (shipped, captures, refunds)
+      and order.resizes == resizes
   }
 
-  if not audit.passes(lines, methods, shipped, captures, refunds) { return none }
-  proof rules.bound_the_totals(lines, methods, shipped, captures, refunds)
-  Order { id, now, lines, methods, shipped, captures, refunds }
+  if not audit.passes(lines, methods, shipped, captures, refunds, resizes) { return none }
+  proof rules.bound_the_totals(lines, methods, shipped, captures, refunds, resizes)
+  Order { id, now, lines, methods, shipped, captures, refunds, resizes }
 }
 
 pub fn Order.set_clock(edit self, now: Moment) {
@@ -120,7 +131,7 @@ pub fn Order.add_shipment(edit self, shipment: Shipment) {
 
   @shipped.extend(shipment.shipped)
   @captures.extend(shipment.captures)
-  proof rules.bound_the_totals(@lines, @methods, @shipped, @captures, @refunds)
+  proof rules.bound_the_totals(@lines, @methods, @shipped, @captures, @refunds, @resizes)
 }
 
 pub fn Order.add_refund(edit self, entries: [Entry]) {
@@ -129,13 +140,30 @@ pub fn Order.add_refund(edit self, entries: [Entry]) {
   claim @refund_count() == (old self).refund_count() + 1
 
   @refunds.extend(entries)
-  proof rules.bound_the_totals(@lines, @methods, @shipped, @captures, @refunds)
+  proof rules.bound_the_totals(@lines, @methods, @shipped, @captures, @refunds, @resizes)
+}
+
+pub fn Order.add_resize(edit self, resize: Resize) {
+  proved require admits_resize(self, resize)
+  claim identical(self, Order { ..old self, resizes: @resizes })
+  claim @resizes == old @resizes + [resize]
+
+  @resizes.push(resize)
 }
 
 // ## Looking back
 
 // A point in an order's history. That's only added to, so the length of each list is enough.
-pub data Mark { id: Int, now: Moment, methods: Size, shipped: Size, captures: Size, refunds: Size }
+pub data Mark {
+  id: Int,
+  now: Moment,
+  methods: Size,
+  shipped: Size,
+  captures: Size,
+  refunds: Size,
+  resizes: Size = 0,  // A mark may have been saved before holds could be resized.
+}
+
 pub Mark is Json { is_saved = true }
 
 pub fn Order.mark(self) -> Mark {
@@ -146,6 +174,7 @@ pub fn Order.mark(self) -> Mark {
     shipped: @shipped.size,
     captures: @captures.size,
     refunds: @refunds.size,
+    resizes: @resizes.size,
   }
 }
 
@@ -164,6 +193,7 @@ pub fn Order.as_of(self, mark: Mark) -> Order? {
     shipped: try @shipped.slice(0, mark.shipped),
     captures: try @captures.slice(0, mark.captures),
     refunds: try @refunds.slice(0, mark.refunds),
+    resizes: try @resizes.slice(0, mark.resizes),
   )
 }
 
@@ -172,6 +202,12 @@ pub fn Order.as_of(self, mark: Mark) -> Order? {
 pub fn Order.total(self) -> Int { @lines.sum(line => line.unit_price * line.quantity) }
 
 pub fn Method.has_expired(self, now: Moment) -> Bool { @expires_at is some(end) and now >= end }
+
+pub fn Method.amount_after(self, resizes: [Resize]) -> Amount {
+  claim result == amount_of(resizes, self)
+
+  resizes.last_where(resize => resize.method == @number)?.amount else @initial_amount
+}
 
 pub fn Order.line(self, number: Int) -> read Line {
   require 1 <= number <= @lines.size
@@ -250,18 +286,19 @@ pub fn Order.funds(self) -> Int {
 // What a shipment could take from this one.
 pub fn Order.available(self, method: Method) -> Int {
   claim result == spendable(self, method)
-  claim if @methods.has(method) { 0 <= result <= method.initial_amount }
+  claim if @methods.has(method) { 0 <= result <= amount_of(@resizes, method) }
 
   if method.has_expired(@now) { 0 } else { @balance(method) }
 }
 
 // The same, if it hadn't expired. A refund restores a gift card, but a hold's goes to its card.
 pub fn Order.balance(self, method: Method) -> Int {
+  amount = method.amount_after(@resizes)
   captured = method_total(@captures, method.number)
   match method.kind {
-    :hold => method.initial_amount - captured
-    :single_capture_hold => if captured == 0 { method.initial_amount } else { 0 }
-    :gift_card => method.initial_amount - captured + method_total(@refunds, method.number)
+    :hold => amount - captured
+    :single_capture_hold => if captured == 0 { amount } else { 0 }
+    :gift_card => amount - captured + method_total(@refunds, method.number)
   }
 }
 
@@ -279,6 +316,7 @@ pub spec fn grew_from(order: Order, earlier: Order) -> Bool {
     and earlier.shipped.is_prefix_of(order.shipped)
     and earlier.captures.is_prefix_of(order.captures)
     and earlier.refunds.is_prefix_of(order.refunds)
+    and earlier.resizes.is_prefix_of(order.resizes)
 }
 
 // The shipment has the next number and the order's time, and the rules hold once it's added.
@@ -295,6 +333,7 @@ pub spec fn admits_shipment(order: Order, shipment: Shipment) -> Bool {
       order.shipped + shipment.shipped,
       order.captures + shipment.captures,
       order.refunds,
+      order.resizes,
     )
 }
 
@@ -310,6 +349,23 @@ pub spec fn admits_refund(order: Order, entries: [Entry]) -> Bool {
       order.shipped,
       order.captures,
       order.refunds + entries,
+      order.resizes,
+    )
+}
+
+// And of a resize. What a single capture has released stays released.
+pub spec fn admits_resize(order: Order, resize: Resize) -> Bool {
+  resize.number == order.resizes.size + 1 <= max_resizes
+    and resize.at == order.now
+    and order.methods.get(resize.method - 1) is some(hold)
+    and not is_closed(order, hold)
+    and rules.hold(
+      order.lines,
+      order.methods,
+      order.shipped,
+      order.captures,
+      order.refunds,
+      order.resizes + [resize],
     )
 }
 
@@ -343,12 +399,24 @@ pub spec fn units_shipped(shipped: [Shipped], line: Int) -> Int {
   shipped.sum(row => if row.line == line { row.quantity } else { 0 })
 }
 
+// A method's amount is that of its last resize, if it has had one.
+pub spec fn amount_of(resizes: [Resize], method: Method) -> Int {
+  claim 1 <= result <= max_total
+
+  last = resizes.find_last_where(resize => resize.method == method.number)
+  if last is some(at) { resizes[at].amount } else { method.initial_amount }
+}
+
+// It has had its single capture.
+pub spec fn is_closed(order: Order, method: Method) -> Bool {
+  method.kind == :single_capture_hold and paid_by(order.captures, method.number) > 0
+}
+
 pub spec fn spendable(order: Order, method: Method) -> Int {
   is_in_date = method.expires_at is none or (method.expires_at is some(end) and order.now < end)
-  is_closed = method.kind == :single_capture_hold and paid_by(order.captures, method.number) > 0
   restored = if method.kind == :gift_card { paid_by(order.refunds, method.number) } else { 0 }
-  if is_in_date and not is_closed {
-    method.initial_amount + restored - paid_by(order.captures, method.number)
+  if is_in_date and not is_closed(order, method) {
+    amount_of(order.resizes, method) + restored - paid_by(order.captures, method.number)
   } else {
     0
   }

@@ -1,7 +1,7 @@
-// What has to be true of an order's whole history, however many shipments and refunds it has had.
+// What has to be true of an order's whole history, however many steps it has had.
 import ./order {
-  Entry, Line, Method, Shipped, max_lines, max_total, moved, paid_by, paid_for, sum_of,
-  units_shipped,
+  Entry, Line, Method, Resize, Shipped, amount_of, max_lines, max_total, moved, paid_by, paid_for,
+  sum_of, units_shipped,
 }
 
 pub spec fn hold(
@@ -10,12 +10,14 @@ pub spec fn hold(
   shipped: [Shipped],
   captures: [Entry],
   refunds: [Entry],
+  resizes: [Resize],
 ) -> Bool {
   (every row in shipped { 1 <= row.line <= lines.size })
     and are_known(captures, lines, methods)
     and are_known(refunds, lines, methods)
     and is_shipped_and_funded(lines, shipped, captures)
-    and is_within_balances(methods, captures, refunds)
+    and is_within_balances(methods, captures, refunds, resizes)
+    and are_of_live_holds(resizes, methods)
     and is_captured_in_time(methods, captures)
     and is_captured_once(methods, captures)
     and is_refunded_within_funding(lines, methods, captures, refunds)
@@ -36,12 +38,26 @@ pub spec fn is_shipped_and_funded(lines: [Line], shipped: [Shipped], captures: [
   }
 }
 
-// No method has paid more than its amount, besides what was refunded to a gift card.
-pub spec fn is_within_balances(methods: [Method], captures: [Entry], refunds: [Entry]) -> Bool {
+// No method has paid more than its latest amount, besides what was refunded to a gift card.
+pub spec fn is_within_balances(
+  methods: [Method],
+  captures: [Entry],
+  refunds: [Entry],
+  resizes: [Resize],
+) -> Bool {
   every method in methods {
     paid_by(captures, method.number)
-      <= method.initial_amount
+      <= amount_of(resizes, method)
         + if method.kind == :gift_card { paid_by(refunds, method.number) } else { 0 }
+  }
+}
+
+// Only a hold is resized, and only before it expires.
+pub spec fn are_of_live_holds(resizes: [Resize], methods: [Method]) -> Bool {
+  every resize in resizes {
+    methods.get(resize.method - 1) is some(method)
+      and method.kind != :gift_card
+      and not (method.expires_at is some(end) and resize.at >= end)
   }
 }
 
@@ -97,9 +113,10 @@ pub proof fn bound_the_totals(
   shipped: [Shipped],
   captures: [Entry],
   refunds: [Entry],
+  resizes: [Resize],
 ) {
   require lines.size <= max_lines and every at, line in lines { line.number == at + 1 }
-  require hold(lines, methods, shipped, captures, refunds)
+  require hold(lines, methods, shipped, captures, refunds, resizes)
   claim every method in 1..=methods.size { paid_by(refunds, method) <= paid_by(captures, method) }
   claim sum_of(refunds) <= sum_of(captures) <= max_total
 

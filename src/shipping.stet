@@ -2,8 +2,8 @@
 import ./choice
 import ./coverage { Gap, Goods }
 import ./order {
-  Entry, Line, Order, Quantity, Shipment, Shipped, admits_shipment, max_total, paid_by, paid_for,
-  spendable, units_shipped, usable,
+  Entry, Line, Order, Quantity, Shipment, Shipped, admits_shipment, amount_of, max_total, paid_by,
+  paid_for, spendable, units_shipped, usable,
 }
 import ./purse { Bill, Purse, held_by }
 import ./rules
@@ -101,7 +101,7 @@ pub fn ship(order: Order, items: [Item]) -> Shipment {
     every method in order.methods {
       if method.kind != :gift_card and paid_by(result.captures, method.number) > 0 {
         paid_by(order.captures, method.number) + paid_by(result.captures, method.number)
-          <= method.initial_amount
+          <= amount_of(order.resizes, method)
       }
     }
   }
@@ -352,7 +352,7 @@ proof fn shipment_keeps_rules(order: Order, items: [Item], shipment: Shipment) {
     spec captures = order.captures + shipment.captures
     prove every entry in shipment.captures { spendable(order, order.methods[entry.method - 1]) > 0 }
     prove rules.is_shipped_and_funded(order.lines, shipped, captures)
-    prove rules.is_within_balances(order.methods, captures, order.refunds)
+    prove rules.is_within_balances(order.methods, captures, order.refunds, order.resizes)
     prove rules.is_captured_in_time(order.methods, captures)
     prove rules.is_captured_once(order.methods, captures)
     prove rules.is_refunded_within_funding(order.lines, order.methods, captures, order.refunds)

@@ -163,6 +163,7 @@ pub MethodView is row_ids.Searchable { skip label }  // A method is never delete
 pub fn of_method(order: Order, method: Method) -> MethodView {
   claim never panics
 
+  amount = method.amount_after(order.resizes)
   available = order.available(method)
   captured = method_total(order.captures, method.number)
   refunded = method_total(order.refunds, method.number)
@@ -171,7 +172,7 @@ pub fn of_method(order: Order, method: Method) -> MethodView {
     method: method.number,
     kind: method.kind,
     label: method.label,
-    amount: method.initial_amount,
+    amount,
     expires_at: method.expires_at,
     status: if available > 0 {
       :open
@@ -183,7 +184,7 @@ pub fn of_method(order: Order, method: Method) -> MethodView {
     available,
     captured,
     refunded,
-    released: method.initial_amount + restored - captured - available,
+    released: amount + restored - captured - available,
   }
 }
 
@@ -221,7 +222,7 @@ fn trail_of(order: Order, shipment: Shipment, at: Moment) -> Trail {
 
   var captures = List<Capture>()
   for method in order.methods {
-    if of_capture(method, shipment) is some(capture) { captures.push(capture) }
+    if of_capture(order, method, shipment) is some(capture) { captures.push(capture) }
   }
 
   Trail {
@@ -240,12 +241,18 @@ fn trail_of(order: Order, shipment: Shipment, at: Moment) -> Trail {
   }
 }
 
-fn of_capture(method: Method, shipment: Shipment) -> Capture? {
+// A single-capture hold isn't resized after its capture, so its amount is as it was then.
+fn of_capture(order: Order, method: Method, shipment: Shipment) -> Capture? {
   proved require sum_of(shipment.captures) <= max_total
 
   amount = method_total(shipment.captures, method.number)
   if amount == 0 { return none }
-  released = if method.kind == :single_capture_hold { method.initial_amount - amount } else { 0 }
+  released = if method.kind == :single_capture_hold {
+    method.amount_after(order.resizes) - amount
+  } else {
+    0
+  }
+
   Capture { method: method.number, amount, released }
 }
 
