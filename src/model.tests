@@ -5,6 +5,7 @@ import ./coverage { Gap }
 import ./order { Kind, Method, Order }
 import ./planning { HoldTerms, Plan, Planned }
 import ./refunding
+import ./resizing
 import ./samples { day, order_of, trail }
 import ./shipping { Item }
 
@@ -12,7 +13,7 @@ const prices = [7, 0, 12, 20]
 const ordered = 4
 const never_expires = 999
 
-data Card { number: Int, kind: Kind, expiry: Int, left: Int }
+data Card { number: Int, kind: Kind, expiry: Int, left: Int, captured: Int = 0 }
 
 // What a method has given a line, and not had back.
 data Credit { line: Int, method: Int, cents: Int }
@@ -101,6 +102,7 @@ fn Model.ship(edit self, quantities: [Int]) -> List<(Int, Int, Int)> {
       cents = min(due, @cards[payer.number - 1].left)
       if cents == 0 { continue }
       @cards[payer.number - 1].left -= cents
+      @cards[payer.number - 1].captured += cents
       due -= cents
       entries.push((at + 1, payer.number, cents))
     }
@@ -129,6 +131,15 @@ fn Model.refund(edit self, line: Int, amount: Int) -> List<(Int, Int, Int)> {
   }
 
   entries
+}
+
+// Returns false if it can't be done.
+fn Model.resize(edit self, number: Int, amount: Int) -> Bool {
+  edit card = @cards.first_where(each => each.number == number) else return false
+  if card.kind == :gift_card or card.expiry <= @today { return false }
+  if card.captured > if card.is_single() { 0 } else { amount } { return false }
+  card.left = amount - card.captured
+  true
 }
 
 // ## Plans
@@ -193,12 +204,13 @@ type Picks = List<(Which, Few)> where 1 <= it.size <= 3
 type Wait = Int where -1 <= it <= 2
 type Stops = List<(Wait, Picks)> where 1 <= it.size <= 6
 
-// A method that's added with no count of days never expires.
+// A method that's added with no count of days never expires. A resize counts back from the newest.
 type Action =
   | add(Kind, Small, Few?)
   | next_day
   | ship(Picks)
   | refund(Which, Small)
+  | resize(Which, Small)
   | plan(Stops, (Few, Bool)?)
 
 type Actions = List<Action> where it.size <= 16
@@ -245,6 +257,17 @@ fn refund(edit order: Order, edit model: Model, line: Int, amount: Int) {
 
   expect amount <= most and trail(entries) == model.refund(line, amount)
   order.add_refund(entries)
+}
+
+fn resize(edit order: Order, edit model: Model, number: Int, amount: Int) {
+  is_done = model.resize(number, amount)
+  resized = resizing.resize(order, number, amount) catch _ {
+    expect not is_done
+    return
+  }
+
+  expect is_done
+  order.add_resize(resized)
 }
 
 fn plan(edit order: Order, edit model: Model, stops: Stops, terms: (Few, Bool)?) {
@@ -303,6 +326,7 @@ fn rehearse(actions: [Action]) {
       }
       :ship(picks) => ship(edit order, edit model, picks)
       :refund(line, amount) => refund(edit order, edit model, line, amount)
+      :resize(back, amount) => resize(edit order, edit model, model.cards.size + 1 - back, amount)
       :plan(stops, terms) => plan(edit order, edit model, stops, terms)
     }
 
@@ -314,12 +338,13 @@ test "every trail, refusal and fresh hold is the model's" (actions: Actions) { r
 
 fn random_action(edit rng: random.Rng) -> Action {
   (cents, days) = (1 + rng.below(30), 1 + rng.below(3))
-  match rng.below(12) {
+  match rng.below(15) {
     0 | 1 => :add(:hold, cents, days)
     2 | 3 | 4 => :add(:single_capture_hold, cents, days)
     5 => :add(:gift_card, cents, if rng.below(2) == 0 { none } else { days })
     6 => :next_day
     7 | 8 | 9 => :ship(List.filled_by(days, _ => (1 + rng.below(4), 1 + rng.below(4) / 3)))
+    10 | 11 | 12 => :resize(1 + rng.below(4), cents)
     else => :refund(1 + rng.below(4), 1 + cents / 2)
   }
 }
@@ -327,7 +352,7 @@ fn random_action(edit rng: random.Rng) -> Action {
 // Generated lists are short, so few of them reach a tie, or a line that several methods have paid.
 test "and so they are over long rehearsals" (seed: u32) {
   var rng = random.new(seed)
-  for _ in 0..5 { rehearse(List.filled_by(40, _ => random_action(edit rng))) }
+  for _ in 0..5 { rehearse(List.filled_by(50, _ => random_action(edit rng))) }
 }
 
 fn random_plan(edit rng: random.Rng) -> Action {
@@ -344,8 +369,8 @@ fn random_plan(edit rng: random.Rng) -> Action {
 test "and so are the fresh holds of plans, each of which is captured in full" (seed: u32) {
   var rng = random.new(seed)
   for _ in 0..20 {
-    rehearse(List.filled_by(14, at => {
-      if at % 7 == 6 { random_plan(edit rng) } else { random_action(edit rng) }
+    rehearse(List.filled_by(18, at => {
+      if at % 9 == 8 { random_plan(edit rng) } else { random_action(edit rng) }
     }))
   }
 }
