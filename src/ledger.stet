@@ -7,7 +7,7 @@ import server/row
 import ./access
 import ./order {
   Entry, Line, Lines, Mark, Method, Methods, Order, Resize, Resizes, Shipment, Shipped,
-  admits_refund, admits_shipment, max_methods,
+  admits_refund, admits_resize, admits_shipment, max_methods,
 }
 import ./planning { Plan, Span }
 
@@ -94,6 +94,13 @@ pub fn Locked.add_refund(edit self, edit tx: Tx, entries: [Entry]) {
 
   @order.add_refund(entries)
   _ = tx.insert_all(access.refunds(@developer).under_parent(@order.id), entries)
+}
+
+pub fn Locked.add_resize(edit self, edit tx: Tx, resize: Resize) {
+  proved require admits_resize(@order, resize)
+
+  @order.add_resize(resize)
+  tx.insert(access.resizes(@developer).under_parent(@order.id), resize)
 }
 
 // Plays the whole plan before it saves any of it, so a refusal writes nothing.

@@ -24,6 +24,7 @@ claim never uses Db.write except [
   ledger.Locked.add_method,
   ledger.Locked.add_shipment,
   ledger.Locked.add_refund,
+  ledger.Locked.add_resize,
   ledger.Locked.carry_out,
   developers.add_developer,
   developers.replace_token,
@@ -34,6 +35,7 @@ claim never uses Db.write except [
 claim before ledger.lock inside routes.advance_clock,
     routes.add_hold,
     routes.add_gift_card,
+    routes.resize_hold,
     routes.add_shipment,
     routes.add_refund,
     routes.carry_out {

@@ -8,9 +8,12 @@ import server/owned
 import server/verbs { Verbs }
 import ./access
 import ./ledger { Locked }
-import ./order { Amount, Kind, Line, Mark, Order, Price, Quantity, max_lines, max_refunds }
+import ./order {
+  Amount, Kind, Line, Mark, Order, Price, Quantity, max_lines, max_refunds, max_resizes,
+}
 import ./planning { Plan, Span }
 import ./refunding
+import ./resizing
 import ./shipping
 import ./steps { Items, Label, Seconds }
 import ./views { Declined, MethodView, OrderView, PlanView, RefundView, ShipmentView }
@@ -24,6 +27,7 @@ pub fn add_routes(edit router: http.Router<Text>) {
   router.change_then("POST /orders/:id/clock", advance_clock, show_advanced)
   router.change("POST /orders/:id/holds", add_hold)
   router.change("POST /orders/:id/gift-cards", add_gift_card)
+  router.change("POST /orders/:id/resize", resize_hold)
   router.change("POST /orders/:id/shipments", add_shipment)
   router.change("POST /orders/:id/refunds", add_refund)
 }
@@ -133,6 +137,28 @@ fn add_method(
   method = steps.next_method(locked.order, kind, label, amount, lifetime)
   locked.add_method(edit tx, method)
   views.of_method(locked.order, method)
+}
+
+data NewSize is Json { method: Int, amount: Amount }
+
+fn resize_hold(developer: SignedIn<Text>, edit tx: Tx, id: Int, new: NewSize) -> MethodView {
+  var locked = ledger.lock(edit tx, developer, id)
+  resize = resizing.resize(locked.order, new.method, new.amount) catch refusal {
+    fail match refusal {
+      :too_many =>
+        error.conflict("An order can have {max_resizes} resizes.", code: "too_many_resizes")
+      :no_such_method =>
+        error.bad_request("The order has no method {new.method}.", code: "no_such_method")
+      :gift_card => error.conflict("A gift card can't be resized.", code: "cannot_resize")
+      :expired => error.conflict("That hold has expired.", code: "cannot_resize")
+      :closed => error.conflict("That hold has had its single capture.", code: "cannot_resize")
+      :below_captured(captured) =>
+        error.conflict("That hold has already paid {captured}.", code: "cannot_resize")
+    }
+  }
+
+  locked.add_resize(edit tx, resize)
+  views.of_method(locked.order, locked.order.method(resize.method))
 }
 
 // ## Shipments
