@@ -894,6 +894,39 @@ test "an order takes 200 resizes, even to the same amount, and that limit is che
   })
 }
 
+test "a plan goes by a resized hold, and its repeat isn't swayed by later resizes" {
+  with_server(() => {
+    order = usual_order()
+    _ = order.resize(2, 4000)
+    done = order.with_key("k").post("plans", plan_of([(1, 1, 2), (7, 2, 1)], visa))
+    expect shares_at(done, "lapses") == [(2, 1000)]
+    expect shares_at(done, "fresh_holds") == [(3, 7000)]
+    expect done.int_at("needs_hold.amount") == 4000
+    expect money_of(order.resize(3, 11_000)) == [11_000, 4000, 7000, 0]
+    expect order.with_key("k").post("plans", plan_of([(1, 1, 2), (7, 2, 1)], visa)).body
+      == done.body
+  })
+}
+
+test "a hold that was saved before there were resizes can be resized, and captured in full" {
+  old_steps = database.Migrations.steps[..30]  // The next one is create_resize.
+  old_rows: List<Sql> = [
+    """
+      insert into orders values (1, 1, '2027-01-01Z');
+      insert into line values (1, 1, 'mug', 10, 3);
+      insert into method values (1, 1, 'hold', 'visa', 15, '2027-01-08Z');
+      with sent as (insert into shipped values (1, 1, 1, 1, '2027-01-01Z'))
+      insert into capture values (default, 1, 1, 1, 1, 10, '2027-01-01Z')
+      """,
+  ]
+
+  test_db.run(main, old_steps, inserts: old_rows, () => {
+    order = Rehearsal { client: admin(), path: "/orders/1" }
+    expect money_of(order.resize(1, 30)) == [30, 20, 10, 0]
+    expect shares_at(order.ship([(1, 2)]), "captures") == [(1, 20)]
+  })
+}
+
 // ## Races between different routes
 
 test "a shipment that races its hold's expiry is captured in time, or refused" {
@@ -944,6 +977,36 @@ test "shipments that race a refund to a gift card spend it at most once" {
   })
 }
 
+test "a shipment that races the lowering of its hold comes first, or is refused" {
+  with_server(() => {
+    order = new_order(admin(), [(30, 1)])
+    _ = order.hold(30)
+    statuses = simulate(only: [], () => tasks.map_index(2, at => {
+      if at == 0 { order.ship([(1, 1)]).status() } else { order.resize(1, 29).status() }
+    }))
+
+    shown = order.get()
+    expect [(201, 409, 30, 30), (402, 200, 29, 0)].has(
+      (statuses[0], statuses[1], shown.int_at("methods.0.amount"), shown.int_at("captured"))
+    )
+  })
+}
+
+test "resizes that race can't pass the limit, and one of them stands" {
+  set_time_limit(5m)
+  with_server(() => {
+    order = new_order(admin(), [(30, 1)])
+    _ = order.hold(30)
+    expect is_edit_saved([
+      "insert into resize select id, n, 1, 30, clock from orders, generate_series(1, 198) n",
+    ])
+
+    statuses = tasks.map_index(4, at => order.resize(1, at + 1).status())
+    expect statuses.sorted() == [200, 200, 409, 409]
+    expect statuses[order.get().int_at("methods.0.amount") - 1] == 200
+  })
+}
+
 // ## Retries
 
 test "a repeated order, hold, gift card or clock advance gets its first reply, and does nothing" {
@@ -957,7 +1020,7 @@ test "a repeated order, hold, gift card or clock advance gets its first reply, a
     expect [created, hold, gift_card, advance].map(reply => reply.status()) == [201, 201, 201, 200]
 
     // The order changes in between, so a reply that was made afresh would differ.
-    expect order.hold(5).status() == 201
+    expect order.hold(5).status() == 201 and order.resize(1, 61).status() == 200
     before = order.get().body
     wait(23h)
     for (first, repeat) in [
@@ -969,7 +1032,7 @@ test "a repeated order, hold, gift card or clock advance gets its first reply, a
       expect repeat.status() == first.status() and repeat.body == first.body
     }
 
-    expect order.get().body == before and order.get().int_at("needs_hold.amount") == 25
+    expect order.get().body == before and order.get().int_at("needs_hold.amount") == 24
     expect admin().get("/orders").int_at("items.size") == 1
   })
 }
@@ -992,8 +1055,10 @@ test "an advance keeps no copy of its order's trail for retries" {
 
 // One of each write to an order, under keys that begin with `round`.
 fn write_each(order: Rehearsal, round: Int) -> List<Reply> {
+  hold = order.with_key("{round} hold").hold(14, 3)
   [
-    order.with_key("{round} hold").hold(15, 3),
+    hold,
+    order.with_key("{round} resize").resize(hold.int_at("method"), 15),
     order.with_key("{round} gift card").gift_card(15, "gift {round}"),
     order.with_key("{round} shipment").ship([(1, 1), (2, 1), (3, 1)]),
     order.with_key("{round} refund").refund(1, 4),
@@ -1017,7 +1082,7 @@ test "what a write keeps for retries doesn't grow with the history, and gives it
 
     shown = order.get().body
     for round, replies in firsts {
-      expect replies.map(reply => reply.status()) == [201, 201, 201, 201, 200, 201]
+      expect replies.map(reply => reply.status()) == [201, 200, 201, 201, 201, 200, 201]
       expect write_each(order, round).map(reply => reply.body) == replies.map(reply => reply.body)
     }
 
@@ -1070,6 +1135,18 @@ test "whatever fails, a retried advance moves the clock once" {
     _ = simulate(() => order.with_key("k").advance(60))
     expect order.with_key("k").advance(60).status() == 200
     expect order.get().int_at("needs_hold.amount") == 30
+  })
+}
+
+test "whatever fails, a retried resize is saved once" {
+  set_time_limit(5m)
+  with_server(() => {
+    order = new_order(admin(), [(100, 1)])
+    _ = order.hold(30)
+    _ = simulate(() => order.with_key("k").resize(1, 40))
+    expect tasks.map_index(2, _ => order.with_key("k").resize(1, 40).status()) == [200, 200]
+    expect order.get().int_at("needs_hold.amount") == 60
+    expect test_db.rows("select count(*) from resize") == [["1"]]
   })
 }
 
@@ -1309,13 +1386,20 @@ type Action =
   | ship(Which, Few)
   | ship_each(Few)
   | refund(Which, Small)
+  | resize(Which, Small)  // It counts back from the newest method.
 
 type Actions = List<Action> where it.size <= 16
 
 const prices = [7, 12, 20]
 const ordered = 3
 
-data Card { left: Int, last_day: Int, is_single: Bool = false, is_gift: Bool = false }
+data Card {
+  left: Int,
+  last_day: Int,
+  is_single: Bool = false,
+  is_gift: Bool = false,
+  paid: Int = 0,
+}
 
 data Books {
   today: Int = 0,
@@ -1366,6 +1450,7 @@ fn Books.ship(edit self, order: Rehearsal, items: [(Int, Int)]) {
     expect amount <= @usable(@cards[method - 1])
     edit card = @cards[method - 1]
     card.left = if card.is_single { 0 } else { card.left - amount }
+    card.paid += amount
   }
 }
 
@@ -1386,6 +1471,33 @@ fn Books.refund(edit self, order: Rehearsal, line: Int, amount: Int) {
   }
 }
 
+fn Books.resize(edit self, order: Rehearsal, method: Int, amount: Int) {
+  before = order.get()
+  reply = order.resize(method, amount)
+  after = order.get()
+  expect after.json_at("lines") == before.json_at("lines")
+  for at in 0..@cards.size {
+    if at + 1 != method or reply.status() != 200 {
+      expect after.json_at("methods.{at}") == before.json_at("methods.{at}")
+    }
+  }
+
+  if method < 1 {
+    expect reply.status() == 400
+    return
+  }
+
+  edit card = @cards[method - 1]
+  is_over = @today > card.last_day or (card.is_single and card.paid > 0)
+  if card.is_gift or is_over or amount < card.paid {
+    expect reply.status() == 409
+    return
+  }
+
+  card.left = amount - card.paid
+  expect money_of(reply) == [amount, card.left, card.paid, 0]
+}
+
 fn Books.act(edit self, order: Rehearsal, action: Action) {
   match action {
     :hold(amount, days) | :single_hold(amount, days) => {
@@ -1404,6 +1516,7 @@ fn Books.act(edit self, order: Rehearsal, action: Action) {
     :ship(at, quantity) => @ship(order, [(at + 1, quantity)])
     :ship_each(quantity) => @ship(order, [(1, quantity), (2, 1), (3, 1)])
     :refund(at, amount) => @refund(order, at + 1, amount)
+    :resize(back, amount) => @resize(order, @cards.size - back, amount)
   }
 }
 
@@ -1451,15 +1564,16 @@ test "the server agrees with plain books over long rehearsals" {
   with_server(() => {
     var rng = random.new(1)
     for _ in 0..12 {
-      rehearse(List.filled_by(30, _ => {
+      rehearse(List.filled_by(36, _ => {
         (cents, few, line) = (1 + rng.below(25), 1 + rng.below(2), rng.below(3))
-        match rng.below(10) {
+        match rng.below(12) {
           0 => Action.hold(cents, few)
           1 | 2 => :single_hold(cents, few)
           3 => :gift_card(cents)
           4 => :next_day
           5 | 6 => :ship(line, few)
           7 => :ship_each(few)
+          8 | 9 => :resize(line, cents)
           else => :refund(line, cents)
         }
       }))
@@ -1568,7 +1682,7 @@ fn random_order(seed: u64) -> Rehearsal {
     _ = order.hold(1 + rng.below(60), (1 + rng.below(7)) * a_day, is_single: rng.below(2) == 0)
   }
 
-  _ = order.advance(a_day)
+  _ = (order.resize(2 + rng.below(2), 1 + rng.below(60)), order.advance(a_day))
   order
 }
 
