@@ -1,5 +1,5 @@
 #!/usr/bin/env python3
-"""Takes one order to the limits on shipments and refunds, which takes about two minutes.
+"""Takes one order to the limits on shipments, refunds and resizes, which takes about two minutes.
 
 Start the server first, and give this script the same PORT and ADMIN_TOKEN.
 """
@@ -7,12 +7,14 @@ import pathlib
 import sys
 
 sys.path.insert(0, str(pathlib.Path(__file__).resolve().parent.parent / "test"))
-from largest import call, items, slowest, wide_trail
+from largest import call, items, resize, slowest, wide_trail
 
 order = wide_trail(200)
 for number in range(300):
     call(f"{order}/refunds", {"line": 2 + number % 99, "amount": 1})
 
+resize(order, 100, 99 * 200)
+assert call(f"{order}/resize", {"method": 100, "amount": 10**14}, 409)["code"] == "too_many_resizes"
 assert call(f"{order}/shipments", items([1]), 409)["code"] == "too_many_shipments"
 assert call(f"{order}/refunds", {"line": 2, "amount": 1}, 409)["code"] == "too_many_refunds"
 assert call(f"{order}/clock", {"advance_seconds": 60}, 200)["needs_hold"]["amount"] == 198

@@ -52,11 +52,19 @@ def items(lines, quantity=1):
     return {"items": [{"line": line, "quantity": quantity} for line in lines]}
 
 
+def resize(order, method, amount, times=1):
+    for _ in range(times):
+        assert call(f"{order}/resize", {"method": method, "amount": amount}, 200)["amount"] == amount
+
+
 def most_money():
     order = new_order([(10**8, 10**4)] * 100)
     assert call(order, expect=200)["needs_hold"]["amount"] == 10**14
     for _ in range(100):
         call(f"{order}/holds", {"card": "visa", "amount": 10**14})
+    for amount in [1, 10**14]:
+        for method in range(1, 101):
+            resize(order, method, amount)
     assert call(f"{order}/shipments", items(range(1, 101), 10**4))["amount"] == 10**14
     assert call(f"{order}/refunds", {"line": 100, "amount": 10**12})["amount"] == 10**12
 
@@ -80,7 +88,8 @@ def wide_trail(shipments):
     order = new_order([(99, 201)] + [(1, 201)] * 99)
     for number in range(99):
         call(f"{order}/gift-cards", {"code": f"gift {number}", "amount": 1, "expires_in_seconds": 60})
-    call(f"{order}/holds", {"card": "visa", "amount": 99 * 200})
+    call(f"{order}/holds", {"card": "visa", "amount": 1})
+    resize(order, 100, 99 * 200, times=199)  # The last is left for when the trail is long.
     for _ in range(shipments):
         call(f"{order}/shipments", items(range(1, 101)))
         assert len(call(f"{order}/refunds", {"line": 1, "amount": 99})["returned"]) == 99
@@ -97,6 +106,7 @@ def repeat_of_long_reply(order):
     assert len(json.dumps(first, separators=",:", ensure_ascii=False)) > 1 << 20
     call(f"{order}/shipments", items([1, 2]))
     call(f"{order}/refunds", {"line": 2, "amount": 1})
+    resize(order, 100, 99 * 200 + 1)
     latest = call(f"{order}/clock", {"advance_seconds": 1}, 200)
     assert call(f"{order}/clock", {"advance_seconds": 1}, 200, copy=1, key="long") == first
     assert call(order, expect=200) == latest
@@ -136,6 +146,7 @@ def largest_plans():
     order = new_order([(101, 200)] * 100)
     for _ in range(20):
         call(f"{order}/holds", {"card": "visa", "amount": 1000, "single_capture": True})
+    resize(order, 1, 1000, times=200)
     forecast_and_carry_out(order, plan_of(200, 1, 4))
 
 
