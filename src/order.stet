@@ -148,6 +148,17 @@ pub fn Order.add_resize(edit self, resize: Resize) {
   claim identical(self, Order { ..old self, resizes: @resizes })
   claim @resizes == old @resizes + [resize]
 
+  // The hold can pay its new amount less what it has paid, and every other method is as it was.
+  claim every method in @methods {
+    if method.number == resize.method {
+      amount_of(@resizes, method) == resize.amount
+        and spendable(self, method) == resize.amount - paid_by(@captures, method.number) >= 0
+    } else {
+      amount_of(@resizes, method) == amount_of(old @resizes, method)
+        and spendable(self, method) == spendable(old self, method)
+    }
+  }
+
   @resizes.push(resize)
 }
 

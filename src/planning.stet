@@ -4,7 +4,7 @@ import json { Json }
 import ./choice
 import ./order {
   max_methods, Shipment, paid_by, paid_for, spendable, sum_of, usable, Amount, Mark, Method, Order,
-  grew_from, max_shipments, max_total, units_shipped,
+  amount_of, grew_from, max_shipments, max_total, units_shipped,
 }
 import ./purse { Cents }
 import ./rules
@@ -51,7 +51,9 @@ pub type Cause = shipment(shipping.Refusal) | other(error.Error)
 
 pub fn play(start: Order, plan: Plan) -> Outcome {
   claim if succeeds {
-    grew_from(result.order, start) and result.order.refunds == start.refunds
+    grew_from(result.order, start)
+      and result.order.refunds == start.refunds
+      and result.order.resizes == start.resizes
   }
 
   claim if fails Refusal { cause: :shipment(:short(gaps)), .. } { views.can_show(start, gaps) }
@@ -85,7 +87,9 @@ pub fn play(start: Order, plan: Plan) -> Outcome {
   stops = check_times_and_goods(start, plan.shipments)
   var order = copy start, fresh_holds = List<Placed>()
   for at, stop in stops {
-    invariant grew_from(order, start) and order.refunds == start.refunds
+    invariant grew_from(order, start)
+      and order.refunds == start.refunds
+      and order.resizes == start.resizes
     invariant order.now == if at == 0 { start.now } else { stops[at - 1].at }
     invariant order.shipment_count() == start.shipment_count() + at
     invariant at == 0 or order.shipment_count() <= max_shipments
@@ -200,6 +204,7 @@ fn ship_at(edit order: Order, stop: Stop, later: [Stop], terms: HoldTerms?) -> P
   proved require order.now <= stop.at and every next in later { stop.at <= next.at }
   proved require stop.price == cost_of(order, stop.items) <= max_total - total(later)
   claim grew_from(order, old order) and order.refunds == (old order).refunds
+  claim order.resizes == (old order).resizes
   claim order.now == stop.at
   claim if terms is none { order.methods == (old order).methods }
   claim if fails shipping.Refusal(:short(gaps)) {
@@ -325,9 +330,11 @@ spec fn due_before(stops: [Stop], end: Moment) -> Int {
   stops.sum(stop => if stop.at < end { stop.price } else { 0 })
 }
 
-// The hold has been captured in full. Or else the shipments that it lasts for will take all of the
-// usable money, and a later fresh hold wouldn't expire sooner, so would only pay once it's empty.
+// The hold hasn't been resized, and has been captured in full. Or else the shipments that it lasts
+// for will take all of the usable money, and a later fresh hold wouldn't expire sooner, so would
+// only pay once it's empty.
 spec fn will_be_emptied(hold: Method, order: Order, stops: [Stop], terms: HoldTerms?) -> Bool {
+  if amount_of(order.resizes, hold) != hold.initial_amount { return false }
   if paid_by(order.captures, hold.number) == hold.initial_amount { return hold.kind != :gift_card }
   hold.kind == :hold
     and terms is some(given)
@@ -345,6 +352,7 @@ proof fn outlasts_the_wait(before: Order, after: Order, stops: [Stop], terms: Ho
   require after.methods == before.methods
     and after.captures == before.captures
     and after.refunds == before.refunds
+    and after.resizes == before.resizes
   claim every hold in before.methods {
     if will_be_emptied(hold, before, stops, terms) { will_be_emptied(hold, after, stops, terms) }
   }
@@ -359,6 +367,7 @@ proof fn stays_on_course(
   terms: HoldTerms?,
 ) {
   require grew_from(after, before) and after.now == before.now and after.methods == before.methods
+  require after.resizes == before.resizes
   require usable(after) <= usable(before) - stop.price
   claim every hold in before.methods {
     if will_be_emptied(hold, before, [stop] + later, terms) {
@@ -375,6 +384,7 @@ proof fn spends_its_price(before: Order, after: Order, shipment: Shipment, items
   require after.now == before.now
     and after.methods == before.methods
     and after.refunds == before.refunds
+    and after.resizes == before.resizes
   require after.captures == before.captures + shipment.captures
   require rules.are_known(shipment.captures, before.lines, before.methods)
   require every line in before.lines {

@@ -2,7 +2,7 @@
 import error
 import json { Json }
 import sql { Row }
-import server/db { Page, Tx }
+import server/db { Db, Page, Tx }
 import server/http { Created, SignedIn }
 import server/owned
 import server/verbs { Verbs }
@@ -142,6 +142,8 @@ fn add_method(
 data NewSize is Json { method: Int, amount: Amount }
 
 fn resize_hold(developer: SignedIn<Text>, edit tx: Tx, id: Int, new: NewSize) -> MethodView {
+  claim never uses Db.write except [Locked.add_resize]
+
   var locked = ledger.lock(edit tx, developer, id)
   resize = resizing.resize(locked.order, new.method, new.amount) catch refusal {
     fail match refusal {
