@@ -252,17 +252,19 @@ fn ship_at(edit order: Order, stop: Stop, later: [Stop], terms: HoldTerms?) -> P
   proof spends_its_price(funded, order, shipment, stop.items)
   proof stays_on_course(funded, order, stop, later, terms)
 
-  // The new hold has to pay, so each earlier fresh hold, which goes before it, is emptied.
+  // The new hold has to pay.
   prove if placed is some(new) {
     paid_by(shipment.captures, new.method) >= stop.price - funds > 0
   }
 
+  // So each earlier fresh hold, which goes before it, is emptied.
   prove every hold in unaided.methods {
     if placed is not none and will_be_emptied(hold, unaided, [stop] + later, terms) {
       paid_by(order.captures, hold.number) == hold.initial_amount
     }
   }
 
+  // And the shipments that the new one was sized for will empty it in turn.
   prove if placed is some(new) {
     will_be_emptied(order.methods[new.method - 1], order, later, terms)
   }

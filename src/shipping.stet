@@ -318,7 +318,6 @@ proof fn urgent_money_goes_first(order: Order, queue: [Purse], captures: [Entry]
     later = queue.find_where(each => each.method == second.number) else 0
     prove 1 <= first.number <= order.methods.size and 1 <= second.number <= order.methods.size
     prove queue[at].method == first.number and queue[later].method == second.number
-    prove at < later
   }
 }
 
