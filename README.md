@@ -8,7 +8,7 @@ It needs Postgres 14 or later. `stet build` writes the program to tmp/main, whic
     export ADMIN_TOKEN=$(openssl rand -hex 16)
     DATABASE_URL=postgres://localhost/sandbox tmp/main
 
-It listens on 127.0.0.1:8080, unless HOST or PORT says otherwise. To reach it by a domain name, list that in HOSTS. Several copies can share a database.
+It listens on 127.0.0.1:8080, unless HOST or PORT says otherwise. To reach it by a domain name, list that in HOSTS. Several copies can share a database. A build from before resizes ignores them, so stop those copies before any hold is resized.
 
 ## A rehearsal
     api() { curl -s "127.0.0.1:8080$1" -H "Authorization: Bearer $TOKEN" ${2:+--json "$2"}; echo; }
@@ -44,6 +44,7 @@ Money is in whole cents. An order's lines, methods (its holds and gift cards), s
 | `GET /orders/:id` | | Its clock (`now`), each line's `funding` and `refunds`, its `methods`, and `needs_hold` |
 | `POST /orders/:id/holds` | `card` (any name), `amount`, `expires_in_seconds?` (a week), `single_capture?` (false) | The method |
 | `POST /orders/:id/gift-cards` | `code`, `amount`, `expires_in_seconds?` (never) | The method |
+| `POST /orders/:id/resize` | `method` (a hold's number), `amount` (its new total) | The method |
 | `POST /orders/:id/clock` | `advance_seconds` | The order |
 | `POST /orders/:id/shipments` | `items`, each with `line` and `quantity` | Its `captures`, each line's `funding`, and the order's `needs_hold` |
 | `POST /orders/:id/forecast` | A plan (below) | What would happen. Nothing changes |
@@ -57,10 +58,10 @@ A refusal has an `error` and changes nothing. These also have a `code`:
 
 | Status | Code |
 |-|-|
-| 400 | `no_such_line`, `too_far_ahead` (after the year 9999), `out_of_order` (a plan's times) |
+| 400 | `no_such_line`, `no_such_method`, `too_far_ahead` (after the year 9999), `out_of_order` (a plan's times) |
 | 402 | `insufficient_funds`, with the shipment's `unfunded` lines |
-| 409 | `not_open` (more than is left to ship), `exceeds_funding` (more than is left to refund), `duplicate_gift_card`, `admin_token_is_a_setting` |
-| 409 | `too_many_methods` (100 an order), `too_many_single_capture_holds` (20 open at once), `too_many_shipments` (200), `too_many_refunds` (500) |
+| 409 | `not_open` (more than is left to ship), `exceeds_funding` (more than is left to refund), `cannot_resize`, `duplicate_gift_card`, `admin_token_is_a_setting` |
+| 409 | `too_many_methods` (100 an order), `too_many_single_capture_holds` (20 open at once), `too_many_shipments` (200), `too_many_refunds` (500), `too_many_resizes` (200) |
 
 An order has up to 100 lines, each of up to 10,000 units at up to $1,000,000.
 
@@ -69,6 +70,15 @@ An order has up to 100 lines, each of up to 10,000 units at up to $1,000,000.
 - Capturing a single-capture hold releases the rest of it. So those that are reached are filled first, and if that would release money which the open goods need, the service picks the set of them that leaves the least unfunded.
 - `needs_hold` gives the money that's usable now to the open lines in order, and lists what it doesn't reach. It counts a single-capture hold in full, as if the rest of the order shipped together.
 - A refund goes first to the method that paid for the line last.
+
+## Resizing a hold
+    ID=$(api /orders '{"lines": [{"sku": "lamp", "unit_price": 8000, "quantity": 1}]}' | grep -o '[0-9]*' | head -1)
+    api /orders/$ID/holds '{"card": "visa", "amount": 5000}'
+    api /orders/$ID/resize '{"method": 1, "amount": 8000}'
+
+The hold keeps its number, card, kind and expiry. It can then pay its new amount less what has been captured from it, so an emptied hold that's raised is open again. Money that's taken off isn't `released`, and isn't a lapse. A plan goes by the new amount, and never resizes a hold itself.
+
+The refusals are checked in this order: `too_many_resizes`, `no_such_method`, `cannot_resize`. The last is for a gift card, a hold that has expired, a single-capture hold that has had its capture, or an amount below what has been captured.
 
 ## Plans
 `needs_hold` knows only today. A forecast says which shipments will lack money, and which fresh holds to place.
@@ -97,33 +107,34 @@ Each shipment is played at its time, as it would be by hand. If it would be decl
 If any step would be refused by hand, the whole plan gets that refusal, with the shipment's `position` in the plan, from 1. So with no `fresh_hold`, a short shipment gets 402. All of the times and goods are checked before any money or limit, and each check reports its earliest fault. The largest plan takes under a second to forecast, and two or three to carry out.
 
 ## What's checked
-**Proved,** of the functions that decide a shipment, a refund and `needs_hold`:
-- A shipment never takes a hold past its amount or overdraws a gift card, captures nothing that has expired, and never captures a single-capture hold that an earlier shipment did.
+**Proved,** of the functions that decide a shipment, a refund, a resize and `needs_hold`:
+- A shipment never takes a hold past its latest amount or overdraws a gift card, captures nothing that has expired, and never captures a single-capture hold that an earlier shipment did.
 - It funds each line to the cent and charges for no other. It's accepted exactly when its goods are open and the usable money covers them.
 - Leaving single-capture holds aside, it spends holds and gift cards in order of expiry, and empties each before the next. On a tie a hold goes before a gift card, and then the older goes first.
 - A refund adds up to what was asked, and no method gets back more for a line than it gave. It's accepted exactly when the line exists and has that much left. A method gets nothing until those that paid for the line after it are repaid in full.
+- A resize is accepted exactly when the order has had fewer than 200, the method is a hold that hasn't expired or had its single capture, and the amount covers what has been captured from it. The hold can then pay that amount less its captures. Nothing is charged or refunded, and no other method changes.
 - The amount in `needs_hold` is the open goods' price less the usable money, or zero if that covers them. It lists exactly the lines that the money doesn't reach, in order, each with what it lacks and the fewest units that are worth that much. A 402's `unfunded` does the same for the goods that were asked for.
 - None of those functions panics, and nor do the ones that make their replies. That leaves out running out of memory, time or stack. The search among single-capture holds goes a level deeper for each one that's open, and the limit of 20 on those is only tested.
 
 **Proved,** of the function that plays a plan, which both routes use, and which funds each shipment by the function above:
 - Every fresh hold is captured in full by its plan, and none is placed unless the plan has a `fresh_hold`. A plan that has one is never refused for lack of money.
-- A plan that's accepted adds as many shipments as it lists, within the order's limit, ships in all just the units that it lists of each line, refunds nothing, and leaves the clock at its last shipment's time.
+- A plan that's accepted adds as many shipments as it lists, within the order's limit, ships in all just the units that it lists of each line, refunds nothing, resizes nothing, and leaves the clock at its last shipment's time.
 
 **Proved,** of every route, including any that's added later:
-- After any number of holds, gift cards, advances, shipments, plans and refunds, an order's whole history keeps the rules in src/rules.stet. No more has shipped than was ordered, each line has been charged for just what has shipped, no method is overdrawn or captured late, a single-capture hold has paid for only one shipment, and no method has had more back for a line than it gave.
-- Each shipment and refund has a new number, the history is only added to, and the clock never goes back.
+- After any number of holds, gift cards, resizes, advances, shipments, plans and refunds, an order's whole history keeps the rules in src/rules.stet. No more has shipped than was ordered, each line has been charged for just what has shipped, no method is overdrawn or captured late, a single-capture hold has paid for only one shipment, only holds have been resized and only before they expired, and no method has had more back for a line than it gave.
+- Each shipment, refund and resize has a new number, the history is only added to, and the clock never goes back.
 - An order can be rebuilt exactly as it was at any earlier point, which lets a repeated advance or plan get its first reply without that being stored. That the route asks for the right point is only tested.
 - None of the program's own sums overflows, and none of its indexes is out of range.
 
-**Where the proofs stop.** They can't see what a SQL statement does. The compiler checks that nothing writes to the database but src/ledger.stet and the admin's two routes, and that a forecast only reads. Each of the ledger's writes is proved of the order in memory, and no handler can lock a second copy of it. But that it saves those same rows, and that its lock keeps other requests out, is only tested. So the history's rules are **checked on every load**, by a check that's proved to pass exactly the histories that keep them. An order that fails gets 500. At the other end, the proofs stop before a handler picks a status and writes the JSON.
+**Where the proofs stop.** They can't see what a SQL statement does. The compiler checks that nothing writes to the database but src/ledger.stet and the admin's two routes, that a forecast only reads, and that a resize's handler uses none of the ledger's other writes. Each of the ledger's writes is proved of the order in memory, and no handler can lock a second copy of it. But that it saves those same rows, and that its lock keeps other requests out, is only tested. So the history's rules are **checked on every load**, by a check that's proved to pass exactly the histories that keep them. An order that fails gets 500. At the other end, the proofs stop before a handler picks a status and writes the JSON.
 
-**Checked by the database at each commit:** the limits on captures and refunds above, that each shipped line is fully funded, that no more ships than was ordered, that a clock never goes back, that no capture is backdated or ahead of the clock, and that no line, method, shipment, capture or refund is edited or deleted.
+**Checked by the database at each commit:** the limits on captures and refunds above, that each shipped line is fully funded, that no more ships than was ordered, that a clock never goes back, that no capture is backdated or ahead of the clock, that only a hold which hasn't expired or had its single capture is resized, and that no line, method, resize, shipment, capture or refund is edited or deleted.
 
 **Only tested:**
 - Which single-capture holds are chosen, and that they're filled first. src/model.tests compares every trail of long random rehearsals with a model that tries every set.
 - That a forecast is just what happens by hand, and what its plan then does. src/main.tests follows random forecasts by hand, and src/model.tests plays plans too.
 - Which plans are refused, and at which position. That a fresh hold is placed only when it's needed, and is as large as it should be. A plan's `fresh_holds`, with their `unfunded`, and its `lapses`.
 - That each handler passes on what was asked, saves it and sends the answer. The fields of a reply, other than `needs_hold` and `unfunded`.
-- Loading and saving, an order's limits, that a refusal saves nothing, and that a plan is saved whole or not at all.
+- Loading and saving, orders that were saved before resizes existed, an order's limits on methods, shipments and refunds, that a refusal saves nothing, and that a plan is saved whole or not at all.
 - Retries of each write under /orders and how much is kept for them, crashes, and races between requests and between copies.
 - That developers are kept apart, that a replaced token stops working, and that no reply depends on what has happened to another's order. Orders' ids come from one counter, so they do show how many orders others have made.
