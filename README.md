@@ -107,34 +107,40 @@ Each shipment is played at its time, as it would be by hand. If it would be decl
 If any step would be refused by hand, the whole plan gets that refusal, with the shipment's `position` in the plan, from 1. So with no `fresh_hold`, a short shipment gets 402. All of the times and goods are checked before any money or limit, and each check reports its earliest fault. The largest plan takes under a second to forecast, and two or three to carry out.
 
 ## What's checked
+Here, the *usable* money is all that an order's holds and gift cards can pay at its clock's time.
+
 **Proved,** of the functions that decide a shipment, a refund, a resize and `needs_hold`:
 - A shipment never takes a hold past its latest amount or overdraws a gift card, captures nothing that has expired, and never captures a single-capture hold that an earlier shipment did.
-- It funds each line to the cent and charges for no other. It's accepted exactly when its goods are open and the usable money covers them.
+- It funds each line to the cent and charges for no other. Within the order's limit on shipments, it's accepted exactly when its goods are open and the usable money covers them.
 - Leaving single-capture holds aside, it spends holds and gift cards in order of expiry, and empties each before the next. On a tie a hold goes before a gift card, and then the older goes first.
-- A refund adds up to what was asked, and no method gets back more for a line than it gave. It's accepted exactly when the line exists and has that much left. A method gets nothing until those that paid for the line after it are repaid in full.
+- A refund adds up to what was asked, and no method gets back more for a line than it gave. Within the order's limit on refunds, it's accepted exactly when the line exists and has that much left.
+- A refund repays in full the method that paid for the line most recently, before it goes on to the next. A method that paid more than once takes its turn by its latest payment.
 - A resize is accepted exactly when the order has had fewer than 200, the method is a hold that hasn't expired or had its single capture, and the amount covers what has been captured from it. The hold can then pay that amount less its captures. Nothing is charged or refunded, and no other method changes.
-- The amount in `needs_hold` is the open goods' price less the usable money, or zero if that covers them. It lists exactly the lines that the money doesn't reach, in order, each with what it lacks and the fewest units that are worth that much. A 402's `unfunded` does the same for the goods that were asked for.
-- None of those functions panics, and nor do the ones that make their replies. That leaves out running out of memory, time or stack. The search among single-capture holds goes a level deeper for each one that's open, and the limit of 20 on those is only tested.
+- The amount in `needs_hold` is the open goods' price less the usable money, or zero if that covers them. It lists exactly the lines that the money doesn't reach, in order, each with what it lacks and the fewest units that are worth that much. The same goes for the `unfunded` of a 402 from the shipments route, for the goods that were asked for.
+- None of those functions panics (stops its request with a 500), and nor do the ones that make their replies, unless memory, time or stack runs out. The search among single-capture holds goes a level deeper for each one that's open, and the limit of 20 on those is only tested.
 
 **Proved,** of the function that plays a plan, which both routes use, and which funds each shipment by the function above:
 - Every fresh hold is captured in full by its plan, and none is placed unless the plan has a `fresh_hold`. A plan that has one is never refused for lack of money.
-- A plan that's accepted adds as many shipments as it lists, within the order's limit, ships in all just the units that it lists of each line, refunds nothing, resizes nothing, and leaves the clock at its last shipment's time.
+- A plan that's accepted adds as many shipments as it lists, within the order's limit. Together they ship just the units that it lists. It refunds nothing, resizes nothing, and leaves the clock at its last shipment's time.
 
 **Proved,** of every route, including any that's added later:
 - After any number of holds, gift cards, resizes, advances, shipments, plans and refunds, an order's whole history keeps the rules in src/rules.stet. No more has shipped than was ordered, each line has been charged for just what has shipped, no method is overdrawn or captured late, a single-capture hold has paid for only one shipment, only holds have been resized and only before they expired, and no method has had more back for a line than it gave.
 - Each shipment, refund and resize has a new number, the history is only added to, and the clock never goes back.
 - An order can be rebuilt exactly as it was at any earlier point, which lets a repeated advance or plan get its first reply without that being stored. That the route asks for the right point is only tested.
-- None of the program's own sums overflows, and none of its indexes is out of range.
+- None of the program's own sums overflows, and none of its indexes is out of range. For a method's number, that's **checked on every call**, and a bad one would panic. That making a plan's reply never panics is only tested.
 
-**Where the proofs stop.** They can't see what a SQL statement does. The compiler checks that nothing writes to the database but src/ledger.stet and the admin's two routes, that a forecast only reads, and that a resize's handler uses none of the ledger's other writes. Each of the ledger's writes is proved of the order in memory, and no handler can lock a second copy of it. But that it saves those same rows, and that its lock keeps other requests out, is only tested. So the history's rules are **checked on every load**, by a check that's proved to pass exactly the histories that keep them. An order that fails gets 500. At the other end, the proofs stop before a handler picks a status and writes the JSON.
+**Where the proofs stop.** They're about the order in memory. They can't see what a SQL statement does, or the status and JSON that a handler sends.
+- That each write saves the same rows that it added in memory, and that its lock keeps other requests out, is only tested.
+- So the history's rules are also **checked on every load**, and an order that breaks one gets 500. That check is proved to pass exactly the histories that keep them.
+- The compiler checks that only src/ledger.stet and the admin's two routes write to the database, that a forecast only reads, that the resize route makes no other kind of write, and that no handler locks more than once.
 
 **Checked by the database at each commit:** the limits on captures and refunds above, that each shipped line is fully funded, that no more ships than was ordered, that a clock never goes back, that no capture is backdated or ahead of the clock, that only a hold which hasn't expired or had its single capture is resized, and that no line, method, resize, shipment, capture or refund is edited or deleted.
 
 **Only tested:**
 - Which single-capture holds are chosen, and that they're filled first. src/model.tests compares every trail of long random rehearsals with a model that tries every set.
 - That a forecast is just what happens by hand, and what its plan then does. src/main.tests follows random forecasts by hand, and src/model.tests plays plans too.
-- Which plans are refused, and at which position. That a fresh hold is placed only when it's needed, and is as large as it should be. A plan's `fresh_holds`, with their `unfunded`, and its `lapses`.
-- That each handler passes on what was asked, saves it and sends the answer. The fields of a reply, other than `needs_hold` and `unfunded`.
+- Which plans are refused, and at which position. That each of a plan's shipments is made at its own time. That a fresh hold is placed only when it's needed, and is as large as it should be. A plan's `fresh_holds` and `lapses`, and its `unfunded`, whether in a fresh hold or in a 402.
+- That each handler passes on what was asked, saves it and sends the answer. The fields of a reply, other than `needs_hold` and a shipment's `unfunded`.
 - Loading and saving, orders that were saved before resizes existed, an order's limits on methods, shipments and refunds, that a refusal saves nothing, and that a plan is saved whole or not at all.
 - Retries of each write under /orders and how much is kept for them, crashes, and races between requests and between copies.
 - That developers are kept apart, that a replaced token stops working, and that no reply depends on what has happened to another's order. Orders' ids come from one counter, so they do show how many orders others have made.
