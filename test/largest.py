@@ -7,6 +7,7 @@ import time
 import urllib.error
 import urllib.request
 from concurrent.futures import ThreadPoolExecutor
+from contextlib import contextmanager
 
 TOKEN = os.environ.get("ADMIN_TOKEN", "a token for this script alone")
 PORTS = [int(os.environ["PORT"]), int(os.environ["PORT"]) + 1]
@@ -41,6 +42,22 @@ def wait_until_up(copy):
             pass
         time.sleep(0.1)
     raise SystemExit("the server didn't start")
+
+
+@contextmanager
+def two_copies():
+    servers = [
+        subprocess.Popen([os.environ["PROGRAM"]], env={**os.environ, "PORT": str(port), "ADMIN_TOKEN": TOKEN})
+        for port in PORTS
+    ]
+    try:
+        wait_until_up(0)
+        wait_until_up(1)
+        yield servers
+    finally:
+        for server in servers:
+            server.terminate()
+            server.wait()
 
 
 def new_order(lines):
@@ -155,6 +172,21 @@ def plan_after_long_trail(order, count):
     assert forecast_and_carry_out(order, {"shipments": shipments})["shipments"][-1]["shipment"] == 200
 
 
+def order_for_long_plan():
+    """Its 100 gift cards never expire, and 99 of them are in each of its 55 shipments and refunds."""
+    order = new_order([(99, 201)] + [(1, 201)] * 99)
+    for number, amount in enumerate([1] * 99 + [1_000_000]):
+        call(f"{order}/gift-cards", {"code": f"gift {number}", "amount": amount})
+    for _ in range(55):
+        call(f"{order}/shipments", items(range(1, 101)))
+        call(f"{order}/refunds", {"line": 1, "amount": 99})
+    assert call(order, expect=200)["captured"] == 10_890
+    return order
+
+
+LONG_PLAN = {"shipments": [{"after_seconds": 0, **items(range(1, 101))}] * 145}
+
+
 def two_copies_race():
     order = new_order([(10, 100)])
     call(f"{order}/holds", {"card": "visa", "amount": 75})
@@ -165,13 +197,7 @@ def two_copies_race():
 
 
 def main():
-    servers = [
-        subprocess.Popen([os.environ["PROGRAM"]], env={**os.environ, "PORT": str(port), "ADMIN_TOKEN": TOKEN})
-        for port in PORTS
-    ]
-    try:
-        wait_until_up(0)
-        wait_until_up(1)
+    with two_copies():
         two_copies_race()
         most_money()
         longest_search()
@@ -180,10 +206,6 @@ def main():
         repeat_of_long_reply(order)
         plan_after_long_trail(order, 144)
         print("slowest replies, in seconds:", slowest)
-    finally:
-        for server in servers:
-            server.terminate()
-            server.wait()
 
 
 if __name__ == "__main__":

@@ -1,0 +1,42 @@
+#!/usr/bin/env python3
+"""Sends the heaviest requests to a server that has only part of a core. Each has to work at the first try."""
+import os
+import subprocess
+import sys
+from contextlib import contextmanager
+
+from largest import LONG_PLAN, call, forecast_and_carry_out, order_for_long_plan, slowest, two_copies
+
+
+@contextmanager
+def sharing_a_core(servers, busy_loops):
+    cores = os.sched_getaffinity(0)
+    spin = f"import os\nwhile os.getppid() == {os.getpid()}: pass"
+    loops = [subprocess.Popen([sys.executable, "-c", spin]) for _ in range(busy_loops)]
+    try:
+        pin(servers + loops, {max(cores)})
+        yield
+        pin(servers, cores)
+    finally:
+        for loop in loops:
+            loop.kill()
+            loop.wait()
+
+
+def pin(processes, cores):
+    for process in processes:
+        for thread in os.listdir(f"/proc/{process.pid}/task"):
+            os.sched_setaffinity(int(thread), cores)
+
+
+def long_plan(servers, busy_loops):
+    order = order_for_long_plan()
+    with sharing_a_core(servers, busy_loops):
+        assert forecast_and_carry_out(order, LONG_PLAN)["shipments"][-1]["shipment"] == 200
+    assert call(order, expect=200)["captured"] == 39_600
+
+
+with two_copies() as servers:
+    long_plan(servers, busy_loops=1)
+    long_plan(servers, busy_loops=2)
+    print("slowest replies, in seconds:", slowest)
