@@ -5,7 +5,10 @@ import subprocess
 import sys
 from contextlib import contextmanager
 
-from largest import LONG_PLAN, call, forecast_and_carry_out, order_for_long_plan, slowest, two_copies
+from largest import (
+    LONG_PLAN, call, forecast_and_carry_out, items, largest_plans, longest_search, most_money, order_for_long_plan,
+    slowest, two_copies,
+)
 
 
 @contextmanager
@@ -36,7 +39,19 @@ def long_plan(servers, busy_loops):
     assert call(order, expect=200)["captured"] == 39_600
 
 
+def every_route(servers, busy_loops):
+    order = order_for_long_plan()
+    with sharing_a_core(servers, busy_loops):
+        forecast_and_carry_out(order, {"shipments": LONG_PLAN["shipments"][1:]})
+        call(f"{order}/shipments", items(range(1, 101)))
+        call(f"{order}/refunds", {"line": 1, "amount": 99 * 145})
+        call(f"{order}/clock", {"advance_seconds": 1}, 200)
+        most_money()
+        longest_search()
+        largest_plans()
+
+
 with two_copies() as servers:
     long_plan(servers, busy_loops=1)
-    long_plan(servers, busy_loops=2)
+    every_route(servers, busy_loops=7)
     print("slowest replies, in seconds:", slowest)
