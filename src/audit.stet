@@ -35,7 +35,12 @@ fn are_known(entries: [Entry], lines: Lines, methods: Methods) -> Bool {
 }
 
 // Adds up the rows' amounts for each key below `size`.
-inline fn tally<T>(rows: [T], size: Size, key: fn(T) -> Int, amount: fn(T) -> Int) -> List<i128> {
+pub inline fn tally<T>(
+  rows: [T],
+  size: Size,
+  key: fn(T) -> Int,
+  amount: fn(T) -> Int,
+) -> List<i128> {
   var totals = List.filled(size, i128(0))
   for at, row in rows {
     invariant every slot in 0..size {

@@ -48,7 +48,7 @@ fn add_routes(edit router: http.Router<Text>) {
   // The largest order is 130 KB of escaped JSON, and its longest trail takes about 0.1 s to show.
   router.with(http.Options { max_body: 256 << 10, cpu: 1s }, group => routes.add_routes(edit group))
 
-  // The largest plan is 0.7 MB of JSON, or over 2 MB if it's indented. It takes up to 1 s to play.
+  // The largest plan is 0.7 MB of JSON, or over 2 MB if it's indented, and takes 0.1 s to play.
   router.with(
     http.Options { max_body: 4 << 20, cpu: 5s },
     group => routes.add_plan_routes(edit group),

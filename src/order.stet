@@ -15,6 +15,7 @@ pub const max_total = 100_000_000_000_000
 pub type Price = Int where 0 <= it <= 100_000_000
 pub type Quantity = Int where 1 <= it <= 10_000
 pub type Amount = Int where 1 <= it <= 100_000_000_000_000
+type Total = Int where 0 <= it <= max_total
 
 pub data Line { number: Int, sku: Text, unit_price: Price, quantity: Quantity }
 pub Line is Row
@@ -249,12 +250,32 @@ pub fn Order.open_quantity(self, line: Line) -> Int {
   line.quantity - @shipped.sum(row => if row.line == line.number { row.quantity } else { 0 })
 }
 
+// The same for every line, in one pass. A plan asks for each of its shipments, inside a
+// transaction, so a pass over the history for each line would take too long.
+pub fn Order.open_quantities(self) -> List<Int> {
+  claim result.size == @lines.size
+  claim every at, line in @lines {
+    result[at] == line.quantity - units_shipped(@shipped, line.number)
+  }
+
+  shipped = audit.tally(@shipped, @lines.size + 1, row => row.line, row => row.quantity)
+  @lines.map(line => line.quantity - Int(shipped[line.number]))
+}
+
 pub fn Order.open_value(self) -> Int {
   claim 0 <= result <= max_total
   claim result
     == @lines.sum(line => line.unit_price * (line.quantity - units_shipped(@shipped, line.number)))
 
-  @lines.sum(line => line.unit_price * @open_quantity(line))
+  open = @open_quantities()
+  var value = 0
+  for at, line in @lines {
+    invariant 0 <= value <= at * 1_000_000_000_000
+
+    value += line.unit_price * open[at]
+  }
+
+  value
 }
 
 pub fn method_total(entries: [Entry], method: Int) -> Int {
@@ -284,14 +305,21 @@ pub fn Order.funds(self) -> Int {
   claim result == @methods.sum(method => spendable(self, method))
   claim 0 <= result <= max_methods * max_total
 
-  var funds = 0
-  for at, method in @methods {
-    invariant 0 <= funds <= at * max_total
+  @available_amounts().sum()
+}
 
-    funds += @available(method)
-  }
+// What it could take from each. Like `open_quantities`, this doesn't make a pass for each one.
+pub fn Order.available_amounts(self) -> List<Int> {
+  claim result == @methods.map(method => spendable(self, method))
+  claim every cents in result { 0 <= cents <= max_total }
 
-  funds
+  size = @methods.size + 1
+  captured = audit.tally(@captures, size, entry => entry.method, entry => entry.amount)
+  refunded = audit.tally(@refunds, size, entry => entry.method, entry => entry.amount)
+  @methods.map(method => {
+    if method.has_expired(@now) { return 0 }
+    @balance_after(method, Int(captured[method.number]), Int(refunded[method.number]))
+  })
 }
 
 // What a shipment could take from this one.
@@ -302,19 +330,25 @@ pub fn Order.available(self, method: Method) -> Int {
   if method.has_expired(@now) { 0 } else { @balance(method) }
 }
 
-// The same, if it hadn't expired. A refund restores a gift card, but a hold's goes to its card.
+// The same, if it hadn't expired.
 pub fn Order.balance(self, method: Method) -> Int {
+  number = method.number
+  @balance_after(method, method_total(@captures, number), method_total(@refunds, number))
+}
+
+// A refund restores a gift card, but a hold's goes to its card.
+fn Order.balance_after(self, method: Method, captured: Total, refunded: Total) -> Int {
   amount = method.amount_after(@resizes)
-  captured = method_total(@captures, method.number)
   match method.kind {
     :hold => amount - captured
     :single_capture_hold => if captured == 0 { amount } else { 0 }
-    :gift_card => amount - captured + method_total(@refunds, method.number)
+    :gift_card => amount - captured + refunded
   }
 }
 
 pub fn Order.open_single_holds(self) -> Int {
-  @methods.count(method => method.kind == :single_capture_hold and @available(method) > 0)
+  available = @available_amounts()
+  @methods.count(method => method.kind == :single_capture_hold and available[method.number - 1] > 0)
 }
 
 // ## Terms for claims

@@ -134,7 +134,7 @@ fn check_times_and_goods(order: Order, schedule: Schedule) -> List<Stop> {
   claim if succeeds { are_in_order(result) }
   claim never fails Refusal { cause: :shipment(:short(_)), .. }
 
-  var stops = List<Stop>(), open = order.lines.map(line => order.open_quantity(line))
+  var stops = List<Stop>(), open = order.open_quantities()
   for at, planned in schedule {
     invariant stops.size == at and are_in_order(stops)
     invariant every done, stop in stops { is_stop_for(stop, schedule[done], order) }

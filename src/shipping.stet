@@ -201,8 +201,9 @@ fn check_open(order: Order, items: [Item]) {
   claim succeeds == are_open(order, items)
 
   check_lines(order, items)
-  for line in order.lines {
-    if quantity_of(items, line) > order.open_quantity(line) { fail Refusal.not_open(line.number) }
+  open = order.open_quantities()
+  for at, line in order.lines {
+    if quantity_of(items, line) > open[at] { fail Refusal.not_open(line.number) }
   }
 }
 
@@ -226,9 +227,10 @@ fn purses_of(order: Order) -> List<Purse> {
       }
   }
 
+  available = order.available_amounts()
   var purses = List<Purse>()
-  for method in order.methods {
-    purses.push(Purse { method: method.number, cents: order.available(method) })
+  for at, method in order.methods {
+    purses.push(Purse { method: method.number, cents: available[at] })
   }
 
   purses
