@@ -14,8 +14,9 @@ PORTS = [int(os.environ["PORT"]), int(os.environ["PORT"]) + 1]
 slowest = {}
 
 
-def call(path, body=None, expect=201, copy=0, key=None):
-    headers = {"authorization": f"Bearer {TOKEN}", "content-type": "application/json"}
+def send(path, body=None, copy=0, key=None, token=TOKEN):
+    """Returns the response, its body and the seconds that it took."""
+    headers = {"authorization": f"Bearer {token}", "content-type": "application/json"}
     request = urllib.request.Request(
         f"http://127.0.0.1:{PORTS[copy]}{path}",
         data=None if body is None else json.dumps(body).encode(),
@@ -27,8 +28,13 @@ def call(path, body=None, expect=201, copy=0, key=None):
     except urllib.error.HTTPError as refusal:
         response = refusal
     text = response.read()
+    return response, text, time.monotonic() - began
+
+
+def call(path, body=None, expect=201, copy=0, key=None):
+    response, text, seconds = send(path, body, copy, key)
     route = "show" if body is None else path.rsplit("/", 1)[1]
-    slowest[route] = max(slowest.get(route, 0), round(time.monotonic() - began, 2))
+    slowest[route] = max(slowest.get(route, 0), round(seconds, 2))
     assert expect in (None, response.status), (path, response.status, text[:300])
     return response.status if expect is None else json.loads(text)
 
