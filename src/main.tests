@@ -7,7 +7,7 @@ import tasks
 import time
 import server/access_test { Customer }
 import server/db { Schema }
-import server/scenarios { Reply, TestClient, anonymous, as_user, wait }
+import server/scenarios { Reply, TestClient, anonymous, as_user, set_peer, wait }
 import server/test_db
 import server/two_worlds
 
@@ -748,6 +748,120 @@ test "whatever fails, a plan is saved whole or not at all, and a retry gets its 
     after = order.get()
     expect between == before or between == after.body
     expect after.json_at("now") == last_day and after.int_at("captured") == 15_000
+  })
+}
+
+// ## A busy service
+
+// A scene's work takes none of its time, so a slow database stands in for a long plan. Each of its
+// replies takes this long.
+fn with_slow_database<R>(delay: Duration, calls: fn() -> R) -> R {
+  set_peer("sql", :slow(delay))
+  replies = calls()
+  set_peer("sql", :ok)
+  replies
+}
+
+fn timed<R>(calls: fn() -> R) -> (R, Duration) {
+  began = Clock.monotonic()
+  (calls(), Clock.monotonic() - began)
+}
+
+fn small_plan() -> Text { plan_of([(1, 1, 1)], visa) }
+
+// The developers share the orders equally, and each order has a key of its own.
+fn crowd(developers: Int, orders: Int) -> List<Rehearsal> {
+  clients = List.filled_by(developers, at => add_developer("developer {at}").with_timeout(5m))
+  List.filled_by(orders, at => new_order(clients[at % developers], [(10, 1)]).with_key("k{at}"))
+}
+
+fn post_at_once(orders: [Rehearsal], route: Str) -> List<Reply> {
+  tasks.map_index(orders.size, at => orders[at].post(route, small_plan()))
+}
+
+fn is_turned_away(reply: Reply) -> Bool {
+  reply.status() == 503 and reply.header("retry-after").to_int() is some(seconds) and seconds > 0
+}
+
+test "however many are sent at once, each forecast or plan is answered, or turned away unsaved" {
+  set_time_limit(5m)
+  (developers, delay) = each((1, 250ms), (48, 300ms), (3, 1500ms))
+  with_server(() => {
+    orders = crowd(developers, 48)
+    forecasts = with_slow_database(delay, () => post_at_once(orders, "forecast"))
+    expect forecasts.all(reply => reply.status() == 200 or is_turned_away(reply))
+
+    replies = with_slow_database(delay, () => post_at_once(orders, "plans"))
+    expect replies.any(reply => reply.status() == 201)
+    for at, order in orders {
+      is_done = replies[at].status() == 201
+      expect is_done or is_turned_away(replies[at])
+      shown = order.get()
+      expect (shown.int_at("captured"), shown.int_at("methods.size"))
+        == if is_done { (10, 1) } else { (0, 0) }
+
+      // Another request can have the key only if the plan didn't use it.
+      expect order.advance(1).status() == if is_done { 409 } else { 200 }
+    }
+  })
+}
+
+// Locks every order that exists, so a plan for one goes on until `time` is up. `calls` begins
+// once they're locked.
+fn while_orders_are_locked<R>(time: Duration, calls: fn() -> R) -> R {
+  (replies, _) = tasks.all(
+    () => {
+      wait(100ms)
+      calls()
+    },
+    () => {
+      var own = test_db.of_scene()
+      own.idle_transaction_timeout = none
+      with db.Pool = db.new_pool(), Db = own {
+        db.transaction_no_retry(tx => {
+          _ = tx.all<Int>("select id from orders for update")
+          wait(time)
+        })
+      }
+    },
+  )
+
+  replies
+}
+
+fn call_every_route(client: TestClient) {
+  order = new_order(client, [(10, 3)])
+  replies = [
+    order.hold(10),
+    order.gift_card(5),
+    order.resize(1, 20),
+    order.ship([(1, 1)]),
+    order.refund(1, 1),
+    order.advance(1),
+    order.get(),
+    client.get("/orders"),
+    order.post("forecast", small_plan()),
+    order.post("plans", small_plan()),
+  ]
+
+  expect replies.map(reply => reply.status()) == [201, 201, 200, 201, 201, 200, 200, 200, 200, 201]
+}
+
+test "however many plans three developers are waiting for, they hold up nobody else" {
+  with_server(() => {
+    (orders, bo) = (crowd(each(1..=3), 24), add_developer("bo"))
+    (_, alone) = timed(() => call_every_route(bo))
+    _ = while_orders_are_locked(
+      15s,
+      () => tasks.all(
+        () => {
+          wait(1s)
+          (_, time) = timed(() => call_every_route(bo))
+          expect time < alone * 2
+        },
+        () => post_at_once(orders, "plans"),
+      ),
+    )
   })
 }
 
