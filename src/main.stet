@@ -10,11 +10,13 @@ import system
 import server/config
 import server/db { Db, Tx }
 import server/http
+import server/slots { SlotTable, Slots }
 import ./access { Role }
 import ./database
 import ./developers
 import ./ledger
 import ./routes
+import ./turns
 
 // Only these functions write to the database, so no route can change an order without its lock,
 // or without proving that the order keeps its rules.
@@ -43,14 +45,14 @@ claim before ledger.lock inside routes.advance_clock,
 }
 
 fn add_routes(edit router: http.Router<Text>) {
-  developers.add_routes(edit router)
+  router.with(http.Options { max_body: 64 << 10 }, group => developers.add_routes(edit group))
 
   // The largest order is 130 KB of escaped JSON, and its longest trail takes about 0.1 s to show.
   router.with(http.Options { max_body: 256 << 10, cpu: 1s }, group => routes.add_routes(edit group))
 
-  // The largest plan is 0.7 MB of JSON, or over 2 MB if it's indented, and takes 0.1 s to play.
+  // The longest plan takes about 0.1 s to play.
   router.with(
-    http.Options { max_body: 4 << 20, cpu: 5s },
+    http.Options { cpu: 5s, time_limit: turns.time_limit },
     group => routes.add_plan_routes(edit group),
   )
   router.health("/healthz", () => true)
@@ -66,7 +68,9 @@ fn main() {
     fail config.invalid("ADMIN_TOKEN", "it's under 16 bytes, so it could be guessed")
   }
 
-  http_config = http.Config { max_body: 65_536, staff_role: Int(Role.admin) }
+  // A plan's body is read before its turn. That can't be done on a route that raises `max_body`,
+  // so the server has the plans' limit, and every other group of routes lowers it.
+  http_config = http.Config { max_body: turns.max_body, staff_role: Int(Role.admin) }
 
   // Check the settings first, since a migration can't be undone.
   http_config.validate(host)
@@ -77,16 +81,19 @@ fn main() {
 
   // Up to four cores serve requests. They share what's created above, and the database's
   // connections. Each has its own copy of anything that's created inside this call.
-  cores.each(config.core_count(port), _ => {
-    with Db = opened {
-      http.serve(
-        host,
-        port,
-        http_config,
-        request => access.sign_in(request, admin_token),
-        http.json_errors,
-        add_routes,
-      )
-    }
-  })
+  with Slots = SlotTable.new() {
+    cores.each(config.core_count(port), _ => {
+      with Db = opened {
+        http.serve(
+          host,
+          port,
+          http_config,
+          request => access.sign_in(request, admin_token),
+          http.json_errors,
+          add_routes,
+          order: turns.PlansTakeTurns {},
+        )
+      }
+    })
+  }
 }

@@ -865,6 +865,94 @@ test "however many plans three developers are waiting for, they hold up nobody e
   })
 }
 
+test "four run at once, one for each developer, and one that has waited 20 s in all is turned away" {
+  (developers, running) = each((1, 1), (4, 4), (6, 4))
+  with_server(() => {
+    orders = crowd(developers, developers * 3)
+    replies = while_orders_are_locked(60s, () => tasks.map_index(orders.size, at => {
+      timed(() => orders[at].post("plans", small_plan()))
+    }))
+
+    expect replies.count(((reply, _)) => reply.status() == 201) == running
+    for at, (reply, time) in replies {
+      if reply.status() == 201 { continue }
+      expect is_turned_away(reply) and reply.text_at("code") == "busy" and 20s <= time < 21s
+      expect orders[at].post("plans", small_plan()).status() == 201
+    }
+  })
+}
+
+test "a forecast takes its turn with its developer's plans, and their other requests needn't" {
+  with_server(() => {
+    order = crowd(1, 1)[0]
+    _ = while_orders_are_locked(
+      30s,
+      () => tasks.all(
+        () => {
+          wait(1s)
+          expect order.get().status() == 200
+          expect is_turned_away(order.post("forecast", small_plan()))
+        },
+        () => order.post("plans", small_plan()),
+      ),
+    )
+  })
+}
+
+test "24 small plans that one developer sends at once are all carried out" {
+  with_server(() => {
+    replies = post_at_once(crowd(1, 24), "plans")
+    expect replies.all(reply => reply.status() == 201)
+  })
+}
+
+test "a plan that's still being sent doesn't hold a turn" {
+  with_server(() => {
+    orders = crowd(1, 2)
+    (quick, slow) = tasks.all(
+      () => {
+        wait(1s)
+        orders[0].post("plans", small_plan())
+      },
+      () => orders[1].client.with_slow_body(40s).post("{orders[1].path}/plans", small_plan()),
+    )
+
+    expect (quick.status(), slow.status()) == (201, 201)
+  })
+}
+
+test "at shutdown a plan that has begun is finished, and those that are waiting are turned away" {
+  with_server(() => {
+    orders = crowd(1, 3)
+    (_, replies) = while_orders_are_locked(
+      5s,
+      () => tasks.all(
+        () => {
+          wait(1s)
+          scenarios.send_sigterm()
+        },
+        () => post_at_once(orders, "plans"),
+      ),
+    )
+
+    expect replies.count(reply => reply.status() == 201) == 1 and replies.count(is_turned_away) == 2
+  })
+}
+
+test "a body may be 4 MiB for a plan, 256 KiB for an order and 64 KiB for a developer" {
+  with_server(() => {
+    order = new_order(admin(), [(10, 1)])
+    for (path, body, most) in [
+      ("{order.path}/plans", small_plan(), 4 << 20),
+      ("{order.path}/holds", `{"card":"visa","amount":1}`, 256 << 10),
+      ("/developers", `{"name":"ann"}`, 64 << 10),
+    ] {
+      expect admin().post(path, body.pad_end(most + 1)).status() == 413
+      expect admin().post(path, body.pad_end(most)).status() == 201
+    }
+  })
+}
+
 // ## Resizing a hold
 
 // A method's amount, and how much of it is available, captured and released.

@@ -32,6 +32,7 @@ pub fn add_routes(edit router: http.Router<Text>) {
   router.change("POST /orders/:id/refunds", add_refund)
 }
 
+// These wait for a turn, so src/turns.stet lists them too.
 pub fn add_plan_routes(edit router: http.Router<Text>) {
   router.with_errors(plan_errors, group => {
     group.query("POST /orders/:id/forecast", forecast)

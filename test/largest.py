@@ -201,6 +201,15 @@ def two_copies_race():
             statuses = pool.map(lambda n: call(f"{order}/{part}", body, None, n % 2), range(24))
         assert sorted(statuses) == [201] * 7 + [refusal] * 17
 
+    # Each copy runs a developer's plans one at a time, so only the order's lock keeps these apart.
+    plan = plan_of(2, 1, 60)
+    for key, expected in [(None, [201, 409, 409, 409]), ("race", [201] * 4)]:
+        order = new_order([(10, 2)] * 100)
+        with ThreadPoolExecutor(4) as pool:
+            assert sorted(pool.map(lambda n: call(f"{order}/plans", plan, None, n % 2, key), range(4))) == expected
+        shown = call(order, expect=200)
+        assert (shown["captured"], len(shown["methods"])) == (2000, 1)
+
 
 def main():
     with two_copies():
