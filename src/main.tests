@@ -1,4 +1,5 @@
 // These tests run the real server beside an empty database, on a simulated network and clock.
+import error
 import json
 import keys { FakeKeys }
 import random
@@ -1126,6 +1127,33 @@ test "a hold that was saved before there were resizes can be resized, and captur
     order = Rehearsal { client: admin(), path: "/orders/1" }
     expect money_of(order.resize(1, 30)) == [30, 20, 10, 0]
     expect shares_at(order.ship([(1, 2)]), "captures") == [(1, 20)]
+  })
+}
+
+// ## Going back to an older build
+
+type BeforeResizes {}
+BeforeResizes is Schema { steps = database.Migrations.steps[..30] }
+
+test "a build from before resizes won't start on a database that this one has opened" {
+  // The last release saved these, and didn't keep any build out.
+  old_rows: List<Sql> = [
+    """
+      update st_step set blocks_rollback = false;
+      insert into orders values (1, 1, '2027-01-01Z');
+      insert into line values (1, 1, 'mug', 1000, 9);
+      insert into method values (1, 1, 'hold', 'visa', 9000, '2027-01-08Z');
+      insert into resize values (1, 1, 1, 1000, '2027-01-01Z')
+      """,
+  ]
+
+  test_db.run(main, database.Migrations.steps, inserts: old_rows, () => {
+    shown = admin().get("/orders/1")
+    expect shown.int_at("methods.0.available") == 1000 and shown.int_at("needs_hold.amount") == 8000
+    with db.Pool = db.new_pool() {
+      var older = test_db.of_scene()
+      expect older.migrate<BeforeResizes>() fails error.Error { status: 500, .. }
+    }
   })
 }
 
