@@ -1157,6 +1157,33 @@ test "a build from before resizes won't start on a database that this one has op
   })
 }
 
+// The database that a build with only the first `count` migrations makes. A build is refused if it
+// lacks any of a database's `barriers`.
+data Layout { barriers: List<List<Text?>> = [], columns: List<List<Text?>> = [] }
+
+fn layout_after(count: Int) -> Layout {
+  var layout = Layout {}
+  test_db.run(main, database.Migrations.steps[..count], autostart: false, () => {
+    layout.barriers = test_db.rows("select name from st_step where blocks_rollback order by name")
+    layout.columns = test_db.rows("""
+      select table_name, column_name from information_schema.columns
+      where table_schema = 'public' order by table_name, column_name
+      """)
+  })
+
+  layout
+}
+
+test "every older build that can still start knows each of today's tables and columns" {
+  count = database.Migrations.steps.size
+  today = layout_after(count)
+  for known in reverse 1..count {
+    older = layout_after(known)
+    if older.barriers != today.barriers { break }
+    expect today.columns.filter(column => not older.columns.has(column)) == []
+  }
+}
+
 // ## Races between different routes
 
 test "a shipment that races its hold's expiry is captured in time, or refused" {
