@@ -8,7 +8,9 @@ It needs Postgres 14 or later. `stet build` writes the program to tmp/main, whic
     export ADMIN_TOKEN=$(openssl rand -hex 16)
     DATABASE_URL=postgres://localhost/sandbox tmp/main
 
-It listens on 127.0.0.1:8080, unless HOST or PORT says otherwise. To reach it by a domain name, list that in HOSTS. Several copies can share a database. A build from before resizes ignores them, so stop those copies before any hold is resized.
+It listens on 127.0.0.1:8080, unless HOST or PORT says otherwise. To reach it by a domain name, list that in HOSTS. Several copies can share a database.
+
+A build from before resizes refuses to start on a database that this release has opened, so you can't roll back that far. A copy of one that's already running isn't stopped, and ignores resizes, so it would show the wrong money. Stop those copies before any hold is resized.
 
 ## A rehearsal
     api() { curl -s "127.0.0.1:8080$1" -H "Authorization: Bearer $TOKEN" ${2:+--json "$2"}; echo; }

@@ -216,7 +216,8 @@ pub Migrations is db.Schema {
     ),
     db_rules.drop("captured_before_expiry"),
 
-    // A method's row keeps the amount that it began with, and each resize is a row of its own.
+    // A method's row keeps the amount that it began with, and each resize is a row of its own. A
+    // build that doesn't read those would show the wrong money, so it mustn't start.
     db.step(
       "create_resize",
       """
@@ -230,7 +231,7 @@ pub Migrations is db.Schema {
           foreign key (order_id, method) references method);
         create index resize_by_method on resize (order_id, method, number)
         """,
-    ),
+    ).block_rollback(),
     db_rules.on_update("resize_is_final", "resize", "false"),
     db_rules.on_delete("resize_is_kept", "resize", "false"),
     db_rules.on_insert(
