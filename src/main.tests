@@ -195,6 +195,25 @@ test "an order needs lines, with prices and quantities in range" {
   })
 }
 
+test "a name with a NUL is refused by its field, and one with another control character isn't" {
+  with_server(() => {
+    order = new_order(admin(), [(100, 1)])
+    line = `"unit_price":1,"quantity":1}`
+    for (path, body, field) in [
+      ("/orders", "\{\"lines\":[\{\"sku\":\"mug\",{line},\{\"sku\":NAME,{line}]}", "lines[1].sku"),
+      ("{order.path}/holds", `{"card":NAME,"amount":1}`, "card"),
+      ("{order.path}/gift-cards", `{"code":NAME,"amount":1}`, "code"),
+      ("/developers", `{"name":NAME}`, "name"),
+    ] {
+      before = test_db.read_rows()
+      refused = admin().post(path, body.replace("NAME", `"a\u0000b"`))
+      expect refused.status() == 400 and refused.text_at("error") == "{field}: can't have a NUL"
+      expect refused.text_at("field") == field and test_db.read_rows() == before
+      expect admin().post(path, body.replace("NAME", `"a\u0001b"`)).status() == 201
+    }
+  })
+}
+
 test "a hold expires on the second, by its own order's clock and no other" {
   with_server(() => {
     (order, other) = (new_order(admin(), [(100, 1)]), new_order(admin(), [(100, 1)]))
