@@ -214,6 +214,51 @@ test "a name with a NUL is refused by its field, and one with another control ch
   })
 }
 
+// A body for each route that takes one, with all of the text that it can have.
+const sample_bodies: List<(Text, Text)> = [
+  ("/developers", `{"name":"ann"}`),
+  ("/developers/:id/token", ""),
+  ("/orders", `{"lines":[{"sku":"mug","unit_price":1,"quantity":1}]}`),
+  ("/orders/:id/holds", `{"card":"visa","amount":1}`),
+  ("/orders/:id/gift-cards", `{"code":"gift","amount":1}`),
+  ("/orders/:id/resize", `{"method":1,"amount":1}`),
+  ("/orders/:id/clock", `{"advance_seconds":1}`),
+  ("/orders/:id/shipments", `{"items":[{"line":1,"quantity":1}]}`),
+  ("/orders/:id/forecast", small_plan()),
+  ("/orders/:id/plans", small_plan()),
+  ("/orders/:id/refunds", `{"line":1,"amount":1}`),
+]
+
+type Affix = Text where it.char_count() <= 40
+
+test "any text in any route's body is accepted, or else refused by its field for having a NUL" (
+  start: Affix,
+  has_nul: Bool,
+  end: Affix,
+) {
+  text = "{start}{if has_nul { "\0" } else { "a" }}{end}"
+  with_server(() => {
+    for (method, route) in scenarios.served_routes() {
+      expect method == "GET" or sample_bodies.any(((sampled, _)) => sampled == route)
+    }
+
+    for (route, body) in sample_bodies {
+      parts = body.split('"').list()
+      for at in 3..parts.size by 2 {
+        if parts[at - 1] != ":" { continue }  // It's a field's name.
+        sent = "{parts[..at].join("\"")}{json.quote(text)}{parts[at + 1..].join("\"")}"
+        reply = admin().post(route.replace("/orders/:id", new_order(admin(), [(1, 1)]).path), sent)
+        if text.contains("\0") {
+          expect reply.status() == 400 and reply.text_at("error").ends_with("can't have a NUL")
+          expect reply.text_at("field").ends_with(parts[at - 2])
+        } else {
+          expect reply.status() is 200 | 201
+        }
+      }
+    }
+  })
+}
+
 test "a hold expires on the second, by its own order's clock and no other" {
   with_server(() => {
     (order, other) = (new_order(admin(), [(100, 1)]), new_order(admin(), [(100, 1)]))
