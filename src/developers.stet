@@ -7,6 +7,7 @@ import server/http { Staff }
 import server/row
 import server/verbs { Verbs }
 import ./access
+import ./steps { Label }
 
 pub fn add_routes(edit router: http.Router<Text>) {
   // A token is never stored, so a retry can't be sent the same one.
@@ -14,8 +15,7 @@ pub fn add_routes(edit router: http.Router<Text>) {
   router.change("POST /developers/:id/token", replace_token, key: :ignored)
 }
 
-type Name = Text where 1 <= it.char_count() <= 100
-data NewDeveloper is Json { name: Name }
+data NewDeveloper is Json { name: Label }
 
 fn add_developer(admin: Staff<Text>, edit tx: Tx, new: NewDeveloper) -> http.Response {
   token = auth.new_token()

@@ -20,11 +20,8 @@ pub type Delay = Int where it >= 0
 pub data Planned { after_seconds: Delay, items: Items }
 pub type Schedule = List<Planned> where 1 <= it.size <= max_shipments
 
-// The database would refuse a NUL, and a forecast doesn't ask it.
-pub type Card = Label where not it.contains("\0"), "can't have a NUL"
-
 pub data HoldTerms {
-  card: Card,
+  card: Label,
   expires_in_seconds: Seconds = steps.usual_hold_seconds,
   single_capture: Bool = false,
 }

@@ -4,7 +4,11 @@ import ./choice { max_open_single_holds }
 import ./order { Amount, Kind, Method, Order, max_lines, max_methods, max_shipments }
 import ./shipping { Item }
 
-pub type Label = Text where 1 <= it.char_count() <= 100
+type ShortText = Text where 1 <= it.char_count() <= 100
+
+// Any name that a caller gives. The database would refuse a NUL, but can't say whose it was.
+pub type Label = ShortText where not it.contains("\0"), "can't have a NUL"
+
 pub type Seconds = Int where it >= 1
 pub type Items = List<Item> where 1 <= it.size <= max_lines
 
