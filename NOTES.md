@@ -1,7 +1,7 @@
 # Notes
 
 ## Open questions
-- Should a single-capture hold that has had its capture accept any resize? The ticket says that an emptied hold that's raised is open again, but rule 2 forbids a second capture, and lowering it would take back money that was already `released`. For now every resize of one gets `cannot_resize`, even to the same amount or to just what was captured.
+None.
 
 ## Rules that must always hold
 1. A card is never charged more than its hold, as that was last resized, and a gift card never pays more than is on it.
@@ -18,6 +18,8 @@
 12. Every fresh hold that a plan places is captured in full by that plan.
 13. A resize charges nothing, refunds nothing, and changes no other method.
 14. A refused resize changes nothing, and a retried one happens once.
+15. However busy the service is, rule 11 holds, and a plan that's turned away changes nothing and doesn't use its key.
+16. Load never changes a request's answer, other than by turning it away.
 
 ## Other rules
 - The clock, holds and gift cards belong to one order, so two orders can't share a gift card.
@@ -35,12 +37,14 @@
 - A refund to a gift card can be spent again, until the card expires. If it has expired, it still gets its part, which counts as `released`. A refund to a hold goes to its card, and doesn't revive the hold.
 - A method is `open` while it can pay, `spent` once it's empty or has had its single capture, and otherwise `expired`. Its `released` is the money that expired or that a single capture gave up.
 - A hold can be lowered to just what has been captured from it, which leaves it `spent`. Any lower gets `cannot_resize`, by rule 1. Refunds to it don't make room.
+- Every resize of a single-capture hold that has had its capture gets `cannot_resize`, even to the same amount or to just what was captured.
 - A plan's fresh hold can be resized afterward, like any other. A repeat of that plan, or of an advance, still shows the amounts that it first did.
 - A refused resize doesn't count toward the 200, and nor does a repeat under the same key.
 - A plan's times and goods are one check, so the earliest shipment with either fault is reported. If it has both, its time is.
 - A planned shipment that would be the order's 201st gets `too_many_shipments` even if it lacks money, as it does by hand. A fresh hold that would expire after the year 9999 gets `too_far_ahead`, but only if it's needed, and along with the order's limits.
 - A plan whose body is malformed, as with a negative `after_seconds` or a quantity of 0, gets the usual 400. That names the `field`, and has no `position`.
 - A plan's body may be up to 4 MiB, which is about twice the largest plan with indentation. Past that it gets 413.
+- A forecast's or a plan's wait for its turn begins once its body has arrived. It's only checked in its turn, so one that would have been refused, or is a repeat, may get `busy` instead. That `Retry-After` is always 5 seconds.
 - A forecast ignores an `Idempotency-Key`, and doesn't use it up.
 - The admin's token also works as a developer's, with orders of its own. It can't see anyone else's, though the admin can issue a token that does.
 - A request that's already under way when its token is replaced may still finish.

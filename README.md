@@ -64,8 +64,9 @@ A refusal has an `error` and changes nothing. These also have a `code`:
 | 402 | `insufficient_funds`, with the shipment's `unfunded` lines |
 | 409 | `not_open` (more than is left to ship), `exceeds_funding` (more than is left to refund), `cannot_resize`, `duplicate_gift_card`, `admin_token_is_a_setting` |
 | 409 | `too_many_methods` (100 an order), `too_many_single_capture_holds` (20 open at once), `too_many_shipments` (200), `too_many_refunds` (500), `too_many_resizes` (200) |
+| 503 | `busy` (a forecast or a plan that got no turn) |
 
-An order has up to 100 lines, each of up to 10,000 units at up to $1,000,000.
+An order has up to 100 lines, each of up to 10,000 units at up to $1,000,000. A `sku`, `card`, `code` or `name` has 1 to 100 characters, and no NUL. Any other gets 400, with its `field`.
 
 ## How the money is chosen
 - A shipment reaches for methods in order of expiry, until they cover it. On a tie, single-capture holds come first, then other holds, then gift cards.
@@ -106,7 +107,16 @@ Each shipment is played at its time, as it would be by hand. If it would be decl
 | `lapses` | The `method`, `at` and `amount` of money that expires after the order's clock and no later than the last shipment. Earliest first, then by number |
 | `needs_hold` | The order's, after the last shipment |
 
-If any step would be refused by hand, the whole plan gets that refusal, with the shipment's `position` in the plan, from 1. So with no `fresh_hold`, a short shipment gets 402. All of the times and goods are checked before any money or limit, and each check reports its earliest fault. The largest plan takes under a second to forecast, and two or three to carry out.
+If any step would be refused by hand, the whole plan gets that refusal, with the shipment's `position` in the plan, from 1. So with no `fresh_hold`, a short shipment gets 402. All of the times and goods are checked before any money or limit, and each check reports its earliest fault. The largest plan takes under a second to forecast, and about five seconds to carry out.
+
+### Taking turns
+**Each copy runs four forecasts or plans at once, and only one for each developer. One that has waited 20 seconds for its turn gets 503, with the code `busy` and a `Retry-After` header.** It has saved nothing and hasn't used its key, so send it again. A repeat waits like any other, and those that are waiting when a copy shuts down get the same 503. Other routes don't take turns, and there's no limit on how many plans a developer may send in all.
+
+The rule is sized for one copy and its database on four cores, where the largest plan takes about five seconds. There:
+- However many plans are sent, each is answered or turned away.
+- Up to three developers can send all the plans they like, and another's requests, small plans included, are still answered within 5 seconds. With four or more, another's plan waits behind one from each of them, and may be turned away.
+
+The service itself needs little of that, and a plan that's sent alone goes through on an eighth of a core. Nearly all of its time is the database's. A forecast or a plan has 2 minutes in all, so the database has to save four of the largest at once in under 100 seconds. On one that's slower, or is shared by too many copies, a plan can get 500 though it was saved. Repeat it under its key to find out.
 
 ## What's checked
 Here, the *usable* money is all that an order's holds and gift cards can pay at its clock's time.
@@ -145,4 +155,6 @@ Here, the *usable* money is all that an order's holds and gift cards can pay at 
 - That each handler passes on what was asked, saves it and sends the answer. The fields of a reply, other than `needs_hold` and a shipment's `unfunded`.
 - Loading and saving, orders that were saved before resizes existed, an order's limits on methods, shipments and refunds, that a refusal saves nothing, and that a plan is saved whole or not at all.
 - Retries of each write under /orders and how much is kept for them, crashes, and races between requests and between copies.
+- Taking turns, and that a plan which is turned away changes nothing. src/main.tests has crowds on a simulated clock, and slow/busy.py has real ones. test/small_machine.py sends the heaviest requests to a server that has part of a core.
+- That a build which lacks a table or a column won't start, and that a NUL is refused by its field.
 - That developers are kept apart, that a replaced token stops working, and that no reply depends on what has happened to another's order. Orders' ids come from one counter, so they do show how many orders others have made.

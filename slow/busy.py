@@ -1,5 +1,5 @@
 #!/usr/bin/env python3
-"""Sends the built server more plans at once than it can carry out, which takes about five minutes on four cores.
+"""Sends the built server more plans at once than it can carry out, which takes about six minutes on four cores.
 
     stet build && PROGRAM=tmp/main PORT=8080 kit/bin/with-database slow/busy.py
 """
