@@ -113,7 +113,7 @@ If any step would be refused by hand, the whole plan gets that refusal, with the
 **Each copy runs four forecasts or plans at once, and only one for each developer. One that has waited 20 seconds for its turn gets 503, with the code `busy` and a `Retry-After` header.** It has saved nothing and hasn't used its key, so send it again. A repeat waits like any other, and those that are waiting when a copy shuts down get the same 503. Other routes don't take turns, and there's no limit on how many plans a developer may send in all.
 
 The rule is sized for one copy and its database on four cores, where the largest plan takes about five seconds. There:
-- However many plans are sent, each is answered or turned away.
+- However many plans are sent, each is answered or turned away. If one developer sends hundreds at once, some wait longer to join the line, and may get a 503 that has `Retry-After` but no code.
 - Up to three developers can send all the plans they like, and another's requests, small plans included, are still answered within 5 seconds. With four or more, another's plan waits behind one from each of them, and may be turned away.
 
 The service itself needs little of that, and a plan that's sent alone goes through on an eighth of a core. Nearly all of its time is the database's. A forecast or a plan has 2 minutes in all, so the database has to save four of the largest at once in under 100 seconds. On one that's slower, or is shared by too many copies, a plan can get 500 though it was saved. Repeat it under its key to find out.
