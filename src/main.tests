@@ -5,95 +5,20 @@ import keys { FakeKeys }
 import random
 import sql
 import tasks
-import time
 import server/access_test { Customer }
 import server/db { Schema }
 import server/scenarios { Reply, TestClient, anonymous, as_user, set_peer, wait }
 import server/test_db
 import server/two_worlds
+import ./scenes/replies { code_of, moment_at, money_of, shares_at }
+import ./scenes/requests {
+  Rehearsal, a_day, add_developer, admin, new_order, plan_body, plan_of, plan_routes, small_plan,
+  usual_order, usual_plan, visa, with_token,
+}
+import ./scenes/sandbox { fake_keys, is_edit_saved, with_server }
 
 with scenarios
-
-const admin_token: Str = "the admin's token for tests"
-
-// The test database accepts any client, so its password is empty.
-with Keys, KeyChecks =
-  FakeKeys.with_keys([("DATABASE_URL", "".bytes), ("ADMIN_TOKEN", admin_token.bytes)])
-
-fn with_server(scene: fn()) { test_db.run(main, database.Migrations.steps, scene) }
-
-fn with_token(name: Str, token: Str) -> TestClient {
-  as_user(name).with_header("authorization", "Bearer {token}")
-}
-
-fn admin() -> TestClient { with_token("admin", admin_token) }
-
-fn add_developer(name: Str) -> TestClient {
-  added = admin().post("/developers", json.object().put("name", name).finish())
-  with_token(name, added.text_at("token"))
-}
-
-// One order, and the developer who is rehearsing it.
-data Rehearsal { client: TestClient, path: Text }
-
-// Each line is a unit price and a quantity.
-fn new_order(client: TestClient, lines: [(Int, Int)]) -> Rehearsal {
-  sent = lines.map(((unit_price, quantity)) => {
-    json.object()
-      .put("sku", "{client.name}'s mug")
-      .put("unit_price", unit_price)
-      .put("quantity", quantity)
-      .finish()
-  })
-
-  added = client.post("/orders", "\{\"lines\":[{sent.join(",")}]}")
-  Rehearsal { client, path: "/orders/{added.int_at("id")}" }
-}
-
-fn Rehearsal.get(self) -> Reply { @client.get(@path) }
-
-fn Rehearsal.post(self, part: Str, body: Str) -> Reply { @client.post("{@path}/{part}", body) }
-
-fn Rehearsal.advance(self, seconds: Int) -> Reply {
-  @post("clock", json.object().put("advance_seconds", seconds).finish())
-}
-
-fn Rehearsal.hold(self, amount: Int, seconds: Int = 1000, is_single: Bool = false) -> Reply {
-  body = json.object()
-    .put("card", "{@client.name}'s visa")
-    .put("amount", amount)
-    .put("expires_in_seconds", seconds)
-    .put("single_capture", is_single)
-  @post("holds", body.finish())
-}
-
-fn Rehearsal.gift_card(self, amount: Int, code: Str = "gift") -> Reply {
-  @post("gift-cards", json.object().put("code", code).put("amount", amount).finish())
-}
-
-// Each item is a line and a quantity.
-fn items_field(items: [(Int, Int)]) -> Text {
-  sent = items.map(
-    ((line, quantity)) => json.object().put("line", line).put("quantity", quantity).finish()
-  )
-  "\"items\":[{sent.join(",")}]"
-}
-
-fn Rehearsal.ship(self, items: [(Int, Int)]) -> Reply {
-  @post("shipments", "\{{items_field(items)}}")
-}
-
-fn Rehearsal.refund(self, line: Int, amount: Int) -> Reply {
-  @post("refunds", json.object().put("line", line).put("amount", amount).finish())
-}
-
-fn Rehearsal.resize(self, method: Int, amount: Int) -> Reply {
-  @post("resize", json.object().put("method", method).put("amount", amount).finish())
-}
-
-fn Rehearsal.with_key(self, key: Str) -> Rehearsal {
-  Rehearsal { client: @client.with_header("idempotency-key", key), path: @path }
-}
+with Keys, KeyChecks = fake_keys()
 
 // ## Orders, holds and the clock
 
@@ -105,8 +30,7 @@ test "only the admin adds developers" {
 }
 
 test "the server won't start with an admin's token that could be guessed"
-    with Keys, KeyChecks =
-      FakeKeys.with_keys([("DATABASE_URL", "".bytes), ("ADMIN_TOKEN", "just 15 letters".bytes)]) {
+    with Keys, KeyChecks = fake_keys("just 15 letters") {
   test_db.run(main, database.Migrations.steps, autostart: false, () => {
     ended = scenarios.run_command("")
     expect ended.exit_code == 2 and ended.stderr.contains("ADMIN_TOKEN")
@@ -529,40 +453,6 @@ test "refunds that race can't return more than the line was given" {
 
 // ## Forecasts
 
-const a_day = 86_400
-
-// Two mugs, a lamp and two rugs, with a gift card of 1000 and a week's hold of 14000.
-fn usual_order(is_single: Bool = false) -> Rehearsal {
-  order = new_order(admin(), [(1500, 2), (8000, 1), (2000, 2)])
-  _ = (order.gift_card(1000), order.hold(14_000, 7 * a_day, is_single))
-  order
-}
-
-const visa: Str = `{"card":"visa"}`
-
-// Each shipment is its `after_seconds` and its items.
-fn plan_body(shipments: [(Int, List<(Int, Int)>)], fresh_hold: Str?) -> Text {
-  sent = shipments.map(((seconds, items)) => "\{\"after_seconds\":{seconds},{items_field(items)}}")
-  terms = if fresh_hold is some(given) { ",\"fresh_hold\":{given}" } else { "" }
-  "\{\"shipments\":[{sent.join(",")}]{terms}}"
-}
-
-// Each shipment is a day, a line and a quantity.
-fn plan_of(shipments: [(Int, Int, Int)], fresh_hold: Str? = none) -> Text {
-  plan_body(shipments.map(((day, line, quantity)) => (day * a_day, [(line, quantity)])), fresh_hold)
-}
-
-fn usual_plan(fresh_hold: Str? = some(visa)) -> Text {
-  plan_of([(1, 1, 2), (7, 2, 1), (10, 3, 1), (14, 3, 1)], fresh_hold)
-}
-
-// The routes that take a plan.
-const plan_routes: List<Text> = ["forecast", "plans"]
-
-fn moment_at(reply: Reply, path: Str) -> Moment {
-  time.parse(reply.text_at(path)) else panic("a reply's times can be read")
-}
-
 // Some days after the order's clock, as a reply writes it.
 fn Rehearsal.day(self, number: Int) -> Text { json.encode(moment_at(@get(), "now") + 24h * number) }
 
@@ -832,8 +722,6 @@ fn timed<R>(calls: fn() -> R) -> (R, Duration) {
   (calls(), Clock.monotonic() - began)
 }
 
-fn small_plan() -> Text { plan_of([(1, 1, 1)], visa) }
-
 // The developers share the orders equally, and each order has a key of its own.
 fn crowd(developers: Int, orders: Int) -> List<Rehearsal> {
   clients = List.filled_by(developers, at => add_developer("developer {at}").with_timeout(5m))
@@ -1019,13 +907,6 @@ test "a body may be 4 MiB for a plan, 256 KiB for an order and 64 KiB for a deve
 }
 
 // ## Resizing a hold
-
-// A method's amount, and how much of it is available, captured and released.
-fn money_of(method: Reply) -> List<Int> {
-  ["amount", "available", "captured", "released"].map(field => method.int_at(field))
-}
-
-fn code_of(reply: Reply) -> (Int, Text) { (reply.status(), reply.text_at("code")) }
 
 test "what's taken off a hold isn't released and doesn't lapse, and its goods need a hold" {
   with_server(() => {
@@ -1538,16 +1419,6 @@ test "the database itself refuses a refund beyond a method's part, or spending a
   })
 }
 
-fn is_edit_saved(statements: [sql.Statement]) -> Bool {
-  with db.Pool = db.new_pool(), Db = test_db.of_scene() {
-    db.transaction(tx => for statement in statements { tx.execute(statement) }) catch _ {
-      return false
-    }
-  }
-
-  true
-}
-
 // Saves order 1's next resize behind the server's back, at some seconds from its clock.
 fn is_forged_resize_saved(method: Int, amount: Int, seconds: Int = 0) -> Bool {
   offset = Duration.from_seconds(seconds)
@@ -1734,13 +1605,6 @@ fn Books.usable(self, card: Card) -> Int {
 }
 
 fn Books.funds(self) -> Int { @cards.sum(card => @usable(card)) }
-
-// Each method and amount in a list in the reply.
-fn shares_at(reply: Reply, path: Str) -> List<(Int, Int)> {
-  List.filled_by(reply.int_at("{path}.size"), at => {
-    (reply.int_at("{path}.{at}.method"), reply.int_at("{path}.{at}.amount"))
-  })
-}
 
 fn Books.ship(edit self, order: Rehearsal, items: [(Int, Int)]) {
   reply = order.ship(items)
