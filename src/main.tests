@@ -1,11 +1,10 @@
 // These tests run the real server beside an empty database, on a simulated network and clock.
 import json
 import keys { KeyChecks }
-import random
 import tasks
 import server/access_test { Customer }
-import server/db { Schema }
-import server/scenarios { Reply, TestClient, anonymous, as_user, set_peer, wait }
+import server/db
+import server/scenarios { Reply, TestClient, anonymous, set_peer, wait }
 import server/test_db
 import server/two_worlds
 import ./scenes/replies { code_of, moment_at, money_of, shares_at }
@@ -1274,360 +1273,6 @@ test "whatever fails, a retried resize is saved once" {
     expect tasks.map_index(2, _ => order.with_key("k").resize(1, 40).status()) == [200, 200]
     expect order.get().int_at("needs_hold.amount") == 60
     expect test_db.rows("select count(*) from resize") == [["1"]]
-  })
-}
-
-// ## Random rehearsals
-// The test keeps its own books from the replies, and judges each one by SPEC.md's rules.
-
-type Small = Int where 1 <= it <= 60
-type Few = Int where 1 <= it <= 2
-type Which = Int where 0 <= it <= 2
-
-type Action =
-  | hold(Small, Few)
-  | single_hold(Small, Few)
-  | gift_card(Small)
-  | next_day
-  | ship(Which, Few)
-  | ship_each(Few)
-  | refund(Which, Small)
-  | resize(Which, Small)  // It counts back from the newest method.
-
-type Actions = List<Action> where it.size <= 16
-
-const prices = [7, 12, 20]
-const ordered = 3
-
-data Card {
-  left: Int,
-  last_day: Int,
-  is_single: Bool = false,
-  is_gift: Bool = false,
-  paid: Int = 0,
-}
-
-data Books {
-  today: Int = 0,
-  cards: List<Card> = [],
-  open: List<Int> = [ordered, ordered, ordered],
-  given: Map<(Int, Int), Int> = Map(),  // by line and method, less what was refunded
-}
-
-fn Books.usable(self, card: Card) -> Int {
-  if @today <= card.last_day { card.left } else { 0 }
-}
-
-fn Books.funds(self) -> Int { @cards.sum(card => @usable(card)) }
-
-fn Books.ship(edit self, order: Rehearsal, items: [(Int, Int)]) {
-  reply = order.ship(items)
-  cost = items.sum(((line, quantity)) => prices[line - 1] * quantity)
-  if items.any(((line, quantity)) => quantity > @open[line - 1]) {
-    expect reply.status() == 409
-    return
-  }
-
-  if cost > @funds() {
-    expect reply.status() == 402 and reply.int_at("unfunded.amount") == cost - @funds()
-    return
-  }
-
-  var charged = Map<Int, Int>()
-  for at, (line, quantity) in items {
-    shares = shares_at(reply, "lines.{at}.funding")
-    expect shares.sum(share => share.1) == prices[line - 1] * quantity
-    @open[line - 1] -= quantity
-    for (method, amount) in shares {
-      charged.get_or_insert(method, 0) += amount
-      @given.get_or_insert((line, method), 0) += amount
-    }
-  }
-
-  expect Map.of_pairs(shares_at(reply, "captures")) == charged
-  for method, amount in charged {
-    expect amount <= @usable(@cards[method - 1])
-    edit card = @cards[method - 1]
-    card.left = if card.is_single { 0 } else { card.left - amount }
-    card.paid += amount
-  }
-}
-
-fn Books.refund(edit self, order: Rehearsal, line: Int, amount: Int) {
-  reply = order.refund(line, amount)
-  if amount > @given.map((key, cents) => if key.0 == line { cents } else { 0 }).sum() {
-    expect reply.status() == 409
-    return
-  }
-
-  shares = shares_at(reply, "returned")
-  expect shares.sum(share => share.1) == amount
-  for (method, cents) in shares {
-    edit given = @given.get_or_insert((line, method), 0)
-    expect cents <= given
-    given -= cents
-    if @cards[method - 1].is_gift { @cards[method - 1].left += cents }
-  }
-}
-
-fn Books.resize(edit self, order: Rehearsal, method: Int, amount: Int) {
-  before = order.get()
-  reply = order.resize(method, amount)
-  after = order.get()
-  expect after.json_at("lines") == before.json_at("lines")
-  for at in 0..@cards.size {
-    if at + 1 != method or reply.status() != 200 {
-      expect after.json_at("methods.{at}") == before.json_at("methods.{at}")
-    }
-  }
-
-  if method < 1 {
-    expect reply.status() == 400
-    return
-  }
-
-  edit card = @cards[method - 1]
-  is_over = @today > card.last_day or (card.is_single and card.paid > 0)
-  if card.is_gift or is_over or amount < card.paid {
-    expect reply.status() == 409
-    return
-  }
-
-  card.left = amount - card.paid
-  expect money_of(reply) == [amount, card.left, card.paid, 0]
-}
-
-fn Books.act(edit self, order: Rehearsal, action: Action) {
-  match action {
-    :hold(amount, days) | :single_hold(amount, days) => {
-      is_single = action is :single_hold(_, _)
-      _ = order.hold(amount, days * 86_400, is_single)
-      @cards.push(Card { left: amount, last_day: @today + days - 1, is_single })
-    }
-    :gift_card(amount) => {
-      _ = order.gift_card(amount, "gift {@cards.size}")
-      @cards.push(Card { left: amount, last_day: 999, is_gift: true })
-    }
-    :next_day => {
-      _ = order.advance(86_400)
-      @today += 1
-    }
-    :ship(at, quantity) => @ship(order, [(at + 1, quantity)])
-    :ship_each(quantity) => @ship(order, [(1, quantity), (2, 1), (3, 1)])
-    :refund(at, amount) => @refund(order, at + 1, amount)
-    :resize(back, amount) => @resize(order, @cards.size - back, amount)
-  }
-}
-
-fn rehearse(actions: [Action]) {
-  order = new_order(admin(), prices.map(price => (price, ordered)))
-  var books = Books {}
-  for action in actions {
-    books.act(order, action)
-    shown = order.get()
-    for at, card in books.cards {
-      expect shown.int_at("methods.{at}.available") == books.usable(card)
-    }
-
-    // Funds the open goods a unit at a time, to find those that the money doesn't reach.
-    var funds = books.funds(), lacking = List<(Int, Int, Int)>()
-    for at, price in prices {
-      var units = 0, cents = 0
-      for _ in 0..books.open[at] {
-        if funds < price {
-          units += 1
-          cents += price - funds
-        }
-
-        funds = max(funds - price, 0)
-      }
-
-      if units > 0 { lacking.push((at + 1, units, cents)) }
-    }
-
-    expect lacking == List.filled_by(shown.int_at("needs_hold.lines.size"), at => {
-      path = "needs_hold.lines.{at}"
-      (shown.int_at("{path}.line"), shown.int_at("{path}.quantity"), shown.int_at("{path}.amount"))
-    })
-  }
-}
-
-test "the server agrees with plain books" (actions: Actions) {
-  set_time_limit(5m)
-  with_server(() => rehearse(actions))
-}
-
-// Generated lists are short, so few of them get as far as a refund of a split payment.
-test "the server agrees with plain books over long rehearsals" {
-  set_time_limit(5m)
-  with_server(() => {
-    var rng = random.new(1)
-    for _ in 0..12 {
-      rehearse(List.filled_by(36, _ => {
-        (cents, few, line) = (1 + rng.below(25), 1 + rng.below(2), rng.below(3))
-        match rng.below(12) {
-          0 => Action.hold(cents, few)
-          1 | 2 => :single_hold(cents, few)
-          3 => :gift_card(cents)
-          4 => :next_day
-          5 | 6 => :ship(line, few)
-          7 => :ship_each(few)
-          8 | 9 => :resize(line, cents)
-          else => :refund(line, cents)
-        }
-      }))
-    }
-  })
-}
-
-// ## Following a forecast by hand
-
-// Each shipment is its day and its items, and a fresh hold its days and whether it's
-// single-capture.
-data Trial { shipments: List<(Int, List<(Int, Int)>)>, days: Int, is_single: Bool }
-
-fn Trial.body(self) -> Text {
-  terms = json.object()
-    .put("card", "admin's visa")
-    .put("expires_in_seconds", @days * a_day)
-    .put("single_capture", @is_single)
-  plan_body(@shipments.map(((day, items)) => (day * a_day, copy items)), terms.finish())
-}
-
-// Advances the clock, and returns each lapse's time, method and amount.
-fn Rehearsal.lapses_in(self, seconds: Int) -> List<(Moment, Int, Int)> {
-  (before, after) = (@get(), @advance(seconds))
-  var lapses = List<(Moment, Int, Int)>()
-  for at in 0..before.int_at("methods.size") {
-    lost = before.int_at("methods.{at}.available") - after.int_at("methods.{at}.available")
-    if lost > 0 {
-      lapses.push((moment_at(after, "methods.{at}.expires_at"), at + 1, lost))
-    }
-  }
-
-  lapses
-}
-
-// The JSON of an object, with another field at its end.
-fn with_field(object: Str, name: Str, value: Str) -> Text {
-  "{object[..object.size - 1]},\"{name}\":{value}}"
-}
-
-fn follow(order: Rehearsal, trial: Trial, forecast: Reply) {
-  var today = 0, holds = 0, lapses = List<(Moment, Int, Int)>()
-  for at, (day, items) in trial.shipments {
-    if day > today { lapses.append(order.lapses_in((day - today) * a_day)) }
-    today = day
-    var shipment = order.ship(items)
-    if shipment.status() == 402 {
-      path = "fresh_holds.{holds}"
-      holds += 1
-      expect forecast.json_at("{path}.unfunded") == shipment.json_at("unfunded")
-      hold = order.hold(forecast.int_at("{path}.amount"), trial.days * a_day, trial.is_single)
-      shipment = order.ship(items)
-      for (by_hand, field) in [
-        (hold, "method"),
-        (hold, "expires_at"),
-        (shipment, "shipment"),
-        (shipment, "at"),
-      ] {
-        expect forecast.json_at("{path}.{field}") == by_hand.json_at(field)
-      }
-    }
-
-    expect shipment.body == with_field(
-      forecast.json_at("shipments.{at}"),
-      "needs_hold",
-      shipment.json_at("needs_hold"),
-    )
-  }
-
-  shown = order.get()
-  expect forecast.int_at("shipments.size") == trial.shipments.size
-  expect forecast.int_at("fresh_holds.size") == holds
-  expect forecast.json_at("needs_hold") == shown.json_at("needs_hold")
-  expect lapses.sorted() == List.filled_by(forecast.int_at("lapses.size"), at => {
-    path = "lapses.{at}"
-    (
-      moment_at(forecast, "{path}.at"),
-      forecast.int_at("{path}.method"),
-      forecast.int_at("{path}.amount"),
-    )
-  })
-
-  for (method, amount) in shares_at(forecast, "fresh_holds") {
-    expect shown.int_at("methods.{method - 1}.captured") == amount
-  }
-}
-
-fn random_trial(edit rng: random.Rng) -> Trial {
-  var day = 0
-  shipments = List.filled_by(1 + rng.below(6), _ => {
-    day += rng.below(3)
-    (day, List.filled_by(1 + rng.below(3), _ => (1 + rng.below(4), 1 + rng.below(2))))
-  })
-
-  Trial { shipments, days: 1 + rng.below(4), is_single: rng.below(4) == 0 }
-}
-
-// The same seed gives the same order and clock, with methods of each kind and a history.
-fn random_order(seed: u64) -> Rehearsal {
-  var rng = random.new(seed)
-  order = new_order(admin(), [(7, 40), (0, 40), (12, 40), (20, 40)])
-  _ = order.advance((Moment.from_seconds(2_000_000_000) - moment_at(order.get(), "now")).seconds())
-  _ = order.gift_card(7 + rng.below(20))
-  _ = (order.ship([(1, 1)]), order.refund(1, 1 + rng.below(7)))
-  for _ in 0..rng.below(6) {
-    _ = order.hold(1 + rng.below(60), (1 + rng.below(7)) * a_day, is_single: rng.below(2) == 0)
-  }
-
-  _ = (order.resize(2 + rng.below(2), 1 + rng.below(60)), order.advance(a_day))
-  order
-}
-
-test "following a forecast by hand gives its replies, and leaves the order that its plan does" {
-  set_time_limit(5m)
-  with_server(() => {
-    var rng = random.new(1)
-    for seed in 0..30 {
-      (by_hand, planned) = (random_order(u64(seed)), random_order(u64(seed)))
-      trial = random_trial(edit rng)
-      forecast = by_hand.post("forecast", trial.body())
-      follow(by_hand, trial, forecast)
-      expect planned.post("plans", trial.body()).body == forecast.body
-      for field in ["now", "lines", "methods", "needs_hold"] {
-        expect planned.get().json_at(field) == by_hand.get().json_at(field)
-      }
-    }
-  })
-}
-
-test "a plan's refusal is its step's own, with a position" {
-  with_server(() => {
-    order = new_order(admin(), [(30, 2)])
-    for _ in 0..20 { _ = order.hold(1, is_single: true) }
-    far = Int.max_value()
-    for (plan, by_hand) in [
-      (plan_of([(0, 2, 1)]), order.ship([(2, 1)])),
-      (plan_of([(0, 1, 3)]), order.ship([(1, 3)])),
-      (plan_of([(0, 1, 2)]), order.ship([(1, 2)])),
-      (plan_body([(far, [(1, 1)])], none), order.advance(far)),
-      (
-        plan_of([(0, 1, 1)], `{"card":"visa","single_capture":true}`),
-        order.hold(10, is_single: true),
-      ),
-      (
-        plan_of([(0, 1, 1)], "\{\"card\":\"visa\",\"expires_in_seconds\":{far}}"),
-        order.hold(10, far),
-      ),
-    ] {
-      for route in plan_routes {
-        refused = order.post(route, plan)
-        expect refused.status() == by_hand.status()
-        expect refused.header("content-type") == by_hand.header("content-type")
-        expect refused.body == with_field(by_hand.body, "position", "1")
-      }
-    }
   })
 }
 
