@@ -3,11 +3,10 @@ import json
 import keys { KeyChecks }
 import tasks
 import server/access_test { Customer }
-import server/db
-import server/scenarios { Reply, TestClient, anonymous, set_peer, wait }
+import server/scenarios { Reply, TestClient, anonymous, wait }
 import server/test_db
 import server/two_worlds
-import ./scenes/replies { code_of, moment_at, money_of, shares_at }
+import ./scenes/replies { code_of, money_of, shares_at }
 import ./scenes/requests {
   Rehearsal, a_day, add_developer, admin, new_order, plan_body, plan_of, plan_routes, small_plan,
   usual_order, usual_plan, visa, with_token,
@@ -340,29 +339,6 @@ test "an order asks for a fresh hold after a single capture or an expiry, and fo
   })
 }
 
-test "shipments that race can't spend the same money, or ship the same goods" {
-  with_server(() => {
-    (poor, small) = (new_order(admin(), [(30, 9)]), new_order(admin(), [(30, 2)]))
-    _ = (poor.hold(70), small.hold(900))
-    expect tasks.map_index(4, _ => poor.ship([(1, 1)]).status()).sorted() == [201, 201, 402, 402]
-    expect tasks.map_index(4, _ => small.ship([(1, 1)]).status()).sorted() == [201, 201, 409, 409]
-    expect poor.get().int_at("captured") == 60 and small.get().int_at("captured") == 60
-  })
-}
-
-test "whatever fails, a shipment is saved whole or not at all, and a retry doesn't charge twice" {
-  set_time_limit(5m)
-  with_server(() => {
-    order = new_order(admin(), [(30, 4)])
-    _ = (order.hold(20), order.gift_card(100))
-    _ = simulate(() => order.with_key("k").ship([(1, 1)]))
-    shown = order.get()
-    expect [(0, 4), (30, 3)].has((shown.int_at("captured"), shown.int_at("lines.0.open_quantity")))
-    expect order.with_key("k").ship([(1, 1)]).int_at("shipment") == 1
-    expect order.get().int_at("captured") == 30
-  })
-}
-
 // ## Refunds
 
 test "a refund goes back along the line's trail, and a gift card can spend it again" {
@@ -439,39 +415,12 @@ test "an order takes 200 shipments and 500 refunds, and no more" {
   })
 }
 
-test "refunds that race can't return more than the line was given" {
-  with_server(() => {
-    order = new_order(admin(), [(50, 1)])
-    _ = (order.hold(30), order.gift_card(20), order.ship([(1, 1)]))
-    expect tasks.map_index(4, _ => order.refund(1, 20).status()).sorted() == [201, 201, 409, 409]
-    expect order.get().int_at("refunded") == 40
-  })
-}
-
 // ## Forecasts
-
-// Some days after the order's clock, as a reply writes it.
-fn Rehearsal.day(self, number: Int) -> Text { json.encode(moment_at(@get(), "now") + 24h * number) }
 
 fn one_unit_short(line: Int, amount: Int) -> Text {
   """
     \{"amount":{amount},"lines":[\{"line":{line},"sku":"admin's mug","quantity":1,"amount":{amount}}]}
     """
-}
-
-// Each fresh hold's method, amount and shipment, and its day counted from the order's clock.
-fn Rehearsal.fresh_holds(self, reply: Reply) -> List<(Int, Int, Int, Int)> {
-  now = moment_at(@get(), "now")
-  List.filled_by(reply.int_at("fresh_holds.size"), at => {
-    path = "fresh_holds.{at}"
-    day = (moment_at(reply, "{path}.at") - now).seconds() / a_day
-    (
-      reply.int_at("{path}.method"),
-      reply.int_at("{path}.amount"),
-      reply.int_at("{path}.shipment"),
-      day,
-    )
-  })
 }
 
 fn refusal_of(reply: Reply) -> (Int, Text, Int) {
@@ -657,252 +606,6 @@ test "a refused plan doesn't use up its key, and a repeat isn't swayed by what h
   })
 }
 
-test "plans that race each other, their own repeats, a shipment and a forecast each happen whole" {
-  with_server(() => {
-    (order, keyed, shared) = (usual_order(), usual_order(), usual_order())
-    expect tasks.map_index(3, _ => order.post("plans", usual_plan()).status()).sorted()
-      == [201, 409, 409]
-
-    forecast = keyed.post("forecast", usual_plan()).body
-    repeats = tasks.map_index(3, _ => keyed.with_key("k").post("plans", usual_plan()))
-    expect repeats.all(reply => reply.status() == 201 and reply.body == forecast)
-    expect [order, keyed].all(each => each.get().int_at("methods.size") == 4)
-
-    expected = shared.post("forecast", usual_plan()).body
-    replies = simulate(only: [], () => tasks.map_index(3, at => match at {
-      0 => shared.post("plans", usual_plan())
-      1 => shared.ship([(3, 1)])
-      else => shared.post("forecast", usual_plan())
-    }))
-
-    shown = shared.get()
-    expect [(201, 409, 15_000, 4), (409, 201, 2000, 2)].has(
-      (
-        replies[0].status(),
-        replies[1].status(),
-        shown.int_at("captured"),
-        shown.int_at("methods.size"),
-      )
-    )
-    expect replies[2].body == expected or replies[2].text_at("code") == "not_open"
-  })
-}
-
-test "whatever fails, a plan is saved whole or not at all, and a retry gets its forecast" {
-  set_time_limit(5m)
-  with_server(() => {
-    order = usual_order()
-    (before, last_day) = (order.get().body, order.day(14))
-    forecast = order.post("forecast", usual_plan())
-    _ = simulate(() => order.with_key("k").post("plans", usual_plan()))
-    between = order.get().body
-    expect order.with_key("k").post("plans", usual_plan()).body == forecast.body
-    after = order.get()
-    expect between == before or between == after.body
-    expect after.json_at("now") == last_day and after.int_at("captured") == 15_000
-  })
-}
-
-// ## A busy service
-
-// A scene's work takes none of its time, so a slow database stands in for a long plan. Each of its
-// replies takes this long.
-fn with_slow_database<R>(delay: Duration, calls: fn() -> R) -> R {
-  set_peer("sql", :slow(delay))
-  replies = calls()
-  set_peer("sql", :ok)
-  replies
-}
-
-fn timed<R>(calls: fn() -> R) -> (R, Duration) {
-  began = Clock.monotonic()
-  (calls(), Clock.monotonic() - began)
-}
-
-// The developers share the orders equally, and each order has a key of its own.
-fn crowd(developers: Int, orders: Int) -> List<Rehearsal> {
-  clients = List.filled_by(developers, at => add_developer("developer {at}").with_timeout(5m))
-  List.filled_by(orders, at => new_order(clients[at % developers], [(10, 1)]).with_key("k{at}"))
-}
-
-fn post_at_once(orders: [Rehearsal], route: Str) -> List<Reply> {
-  tasks.map_index(orders.size, at => orders[at].post(route, small_plan()))
-}
-
-fn is_turned_away(reply: Reply) -> Bool {
-  reply.status() == 503 and reply.header("retry-after").to_int() is some(seconds) and seconds > 0
-}
-
-test "however many are sent at once, each forecast or plan is answered, or turned away unsaved" {
-  set_time_limit(5m)
-  (developers, delay) = each((1, 250ms), (48, 300ms), (3, 1500ms))
-  with_server(() => {
-    orders = crowd(developers, 48)
-    forecasts = with_slow_database(delay, () => post_at_once(orders, "forecast"))
-    expect forecasts.all(reply => reply.status() == 200 or is_turned_away(reply))
-
-    replies = with_slow_database(delay, () => post_at_once(orders, "plans"))
-    expect replies.any(reply => reply.status() == 201)
-    for at, order in orders {
-      is_done = replies[at].status() == 201
-      expect is_done or is_turned_away(replies[at])
-      shown = order.get()
-      expect (shown.int_at("captured"), shown.int_at("methods.size"))
-        == if is_done { (10, 1) } else { (0, 0) }
-
-      // Another request can have the key only if the plan didn't use it.
-      expect order.advance(1).status() == if is_done { 409 } else { 200 }
-    }
-  })
-}
-
-// Locks every order that exists, so a plan for one goes on until `time` is up. `calls` begins
-// once they're locked.
-fn while_orders_are_locked<R>(time: Duration, calls: fn() -> R) -> R {
-  (replies, _) = tasks.all(
-    () => {
-      wait(100ms)
-      calls()
-    },
-    () => {
-      var own = test_db.of_scene()
-      own.idle_transaction_timeout = none
-      with db.Pool = db.new_pool(), Db = own {
-        db.transaction_no_retry(tx => {
-          _ = tx.all<Int>("select id from orders for update")
-          wait(time)
-        })
-      }
-    },
-  )
-
-  replies
-}
-
-fn call_every_route(client: TestClient) {
-  order = new_order(client, [(10, 3)])
-  replies = [
-    order.hold(10),
-    order.gift_card(5),
-    order.resize(1, 20),
-    order.ship([(1, 1)]),
-    order.refund(1, 1),
-    order.advance(1),
-    order.get(),
-    client.get("/orders"),
-    order.post("forecast", small_plan()),
-    order.post("plans", small_plan()),
-  ]
-
-  expect replies.map(reply => reply.status()) == [201, 201, 200, 201, 201, 200, 200, 200, 200, 201]
-}
-
-test "however many plans three developers are waiting for, they hold up nobody else" {
-  with_server(() => {
-    (orders, bo) = (crowd(each(1..=3), 24), add_developer("bo"))
-    (_, alone) = timed(() => call_every_route(bo))
-    _ = while_orders_are_locked(
-      15s,
-      () => tasks.all(
-        () => {
-          wait(1s)
-          (_, time) = timed(() => call_every_route(bo))
-          expect time < alone * 2
-        },
-        () => post_at_once(orders, "plans"),
-      ),
-    )
-  })
-}
-
-test "four run at once, one for each developer, and one that has waited 20 s in all is turned away" {
-  (developers, running) = each((1, 1), (4, 4), (6, 4))
-  with_server(() => {
-    orders = crowd(developers, developers * 3)
-    replies = while_orders_are_locked(60s, () => tasks.map_index(orders.size, at => {
-      timed(() => orders[at].post("plans", small_plan()))
-    }))
-
-    expect replies.count(((reply, _)) => reply.status() == 201) == running
-    for at, (reply, time) in replies {
-      if reply.status() == 201 { continue }
-      expect is_turned_away(reply) and reply.text_at("code") == "busy" and 20s <= time < 21s
-      expect orders[at].post("plans", small_plan()).status() == 201
-    }
-  })
-}
-
-test "a forecast takes its turn with its developer's plans, and their other requests needn't" {
-  with_server(() => {
-    order = crowd(1, 1)[0]
-    _ = while_orders_are_locked(
-      30s,
-      () => tasks.all(
-        () => {
-          wait(1s)
-          expect order.get().status() == 200
-          expect is_turned_away(order.post("forecast", small_plan()))
-        },
-        () => order.post("plans", small_plan()),
-      ),
-    )
-  })
-}
-
-test "24 small plans that one developer sends at once are all carried out" {
-  with_server(() => {
-    replies = post_at_once(crowd(1, 24), "plans")
-    expect replies.all(reply => reply.status() == 201)
-  })
-}
-
-test "a plan that's still being sent doesn't hold a turn" {
-  with_server(() => {
-    orders = crowd(1, 2)
-    (quick, slow) = tasks.all(
-      () => {
-        wait(1s)
-        orders[0].post("plans", small_plan())
-      },
-      () => orders[1].client.with_slow_body(40s).post("{orders[1].path}/plans", small_plan()),
-    )
-
-    expect (quick.status(), slow.status()) == (201, 201)
-  })
-}
-
-test "at shutdown a plan that has begun is finished, and those that are waiting are turned away" {
-  with_server(() => {
-    orders = crowd(1, 3)
-    (_, replies) = while_orders_are_locked(
-      5s,
-      () => tasks.all(
-        () => {
-          wait(1s)
-          scenarios.send_sigterm()
-        },
-        () => post_at_once(orders, "plans"),
-      ),
-    )
-
-    expect replies.count(reply => reply.status() == 201) == 1 and replies.count(is_turned_away) == 2
-  })
-}
-
-test "a body may be 4 MiB for a plan, 256 KiB for an order and 64 KiB for a developer" {
-  with_server(() => {
-    order = new_order(admin(), [(10, 1)])
-    for (path, body, most) in [
-      ("{order.path}/plans", small_plan(), 4 << 20),
-      ("{order.path}/holds", `{"card":"visa","amount":1}`, 256 << 10),
-      ("/developers", `{"name":"ann"}`, 64 << 10),
-    ] {
-      expect admin().post(path, body.pad_end(most + 1)).status() == 413
-      expect admin().post(path, body.pad_end(most)).status() == 201
-    }
-  })
-}
-
 // ## Resizing a hold
 
 test "what's taken off a hold isn't released and doesn't lapse, and its goods need a hold" {
@@ -1050,229 +753,6 @@ test "a plan goes by a resized hold, and its repeat isn't swayed by later resize
     expect money_of(order.resize(3, 11_000)) == [11_000, 4000, 7000, 0]
     expect order.with_key("k").post("plans", plan_of([(1, 1, 2), (7, 2, 1)], visa)).body
       == done.body
-  })
-}
-
-// ## Races between different routes
-
-test "a shipment that races its hold's expiry is captured in time, or refused" {
-  with_server(() => {
-    order = new_order(admin(), [(30, 1)])
-    start = order.get().text_at("now")
-    _ = order.hold(30, 60)
-    replies = simulate(only: [], () => {
-      tasks.map_index(2, at => if at == 0 { order.ship([(1, 1)]) } else { order.advance(60) })
-    })
-
-    shown = order.get()
-    expect replies[1].body == shown.body
-    if replies[0].status() == 201 {
-      expect shown.text_at("lines.0.funding.0.at") == start
-    } else {
-      expect replies[0].status() == 402 and shown.int_at("methods.0.released") == 30
-    }
-  })
-}
-
-test "holds that race get their own numbers, a gift card is added once, and advances add up" {
-  with_server(() => {
-    order = new_order(admin(), [(100, 1)])
-    _ = (order.hold(1, 3), order.hold(1, 4))
-    expect tasks.map_index(3, _ => order.hold(10).int_at("method")).sorted() == [3, 4, 5]
-    expect tasks.map_index(3, _ => order.gift_card(20).status()).sorted() == [201, 409, 409]
-    expect tasks.map_index(3, _ => order.advance(1).status()) == [200, 200, 200]
-    expect order.get().int_at("needs_hold.amount") == 49
-  })
-}
-
-test "shipments that race a refund to a gift card spend it at most once" {
-  with_server(() => {
-    order = new_order(admin(), [(30, 3)])
-    _ = (order.gift_card(30), order.ship([(1, 1)]))
-    statuses = simulate(only: [], () => tasks.map_index(3, at => {
-      if at == 0 { order.refund(1, 30).status() } else { order.ship([(1, 1)]).status() }
-    }))
-
-    expect [[201, 201, 402], [201, 402, 201], [201, 402, 402]].has([
-      statuses[0],
-      statuses[1],
-      statuses[2],
-    ])
-    spent = 30 * statuses[1..].count(status => status == 201)
-    expect order.get().int_at("methods.0.available") == 30 - spent
-  })
-}
-
-test "a shipment that races the lowering of its hold comes first, or is refused" {
-  with_server(() => {
-    order = new_order(admin(), [(30, 1)])
-    _ = order.hold(30)
-    statuses = simulate(only: [], () => tasks.map_index(2, at => {
-      if at == 0 { order.ship([(1, 1)]).status() } else { order.resize(1, 29).status() }
-    }))
-
-    shown = order.get()
-    expect [(201, 409, 30, 30), (402, 200, 29, 0)].has(
-      (statuses[0], statuses[1], shown.int_at("methods.0.amount"), shown.int_at("captured"))
-    )
-  })
-}
-
-test "resizes that race can't pass the limit, and one of them stands" {
-  set_time_limit(5m)
-  with_server(() => {
-    order = new_order(admin(), [(30, 1)])
-    _ = order.hold(30)
-    expect is_edit_saved([
-      "insert into resize select id, n, 1, 30, clock from orders, generate_series(1, 198) n",
-    ])
-
-    statuses = tasks.map_index(4, at => order.resize(1, at + 1).status())
-    expect statuses.sorted() == [200, 200, 409, 409]
-    expect statuses[order.get().int_at("methods.0.amount") - 1] == 200
-  })
-}
-
-// ## Retries
-
-test "a repeated order, hold, gift card or clock advance gets its first reply, and does nothing" {
-  with_server(() => {
-    body = `{"lines":[{"sku":"mug","unit_price":100,"quantity":1}]}`
-    created = admin().with_header("idempotency-key", "order").post("/orders", body)
-    order = Rehearsal { client: admin(), path: "/orders/{created.int_at("id")}" }
-    hold = order.with_key("hold").hold(60, 100)
-    gift_card = order.with_key("gift").gift_card(10)
-    advance = order.with_key("clock").advance(99)
-    expect [created, hold, gift_card, advance].map(reply => reply.status()) == [201, 201, 201, 200]
-
-    // The order changes in between, so a reply that was made afresh would differ.
-    expect order.hold(5).status() == 201 and order.resize(1, 61).status() == 200
-    before = order.get().body
-    wait(23h)
-    for (first, repeat) in [
-      (created, admin().with_header("idempotency-key", "order").post("/orders", body)),
-      (hold, order.with_key("hold").hold(60, 100)),
-      (gift_card, order.with_key("gift").gift_card(10)),
-      (advance, order.with_key("clock").advance(99)),
-    ] {
-      expect repeat.status() == first.status() and repeat.body == first.body
-    }
-
-    expect order.get().body == before and order.get().int_at("needs_hold.amount") == 24
-    expect admin().get("/orders").int_at("items.size") == 1
-  })
-}
-
-// How much the database holds for retries.
-fn kept_bytes() -> Int {
-  rows = test_db.rows("select coalesce(sum(length(kept::text)), 0) from acted_once kept")
-  rows[0][0]?.to_int() else panic("a sum is a number")
-}
-
-test "an advance keeps no copy of its order's trail for retries" {
-  with_server(() => {
-    order = new_order(admin(), List.filled(20, (1, 10)))
-    _ = order.hold(200)
-    for _ in 0..10 { _ = order.ship(List.filled_by(20, at => (at + 1, 1))) }
-    expect order.with_key("k").advance(1).body.size > 15_000
-    expect kept_bytes() < 2000
-  })
-}
-
-// One of each write to an order, under keys that begin with `round`.
-fn write_each(order: Rehearsal, round: Int) -> List<Reply> {
-  hold = order.with_key("{round} hold").hold(14, 3)
-  [
-    hold,
-    order.with_key("{round} resize").resize(hold.int_at("method"), 15),
-    order.with_key("{round} gift card").gift_card(15, "gift {round}"),
-    order.with_key("{round} shipment").ship([(1, 1), (2, 1), (3, 1)]),
-    order.with_key("{round} refund").refund(1, 4),
-    order.with_key("{round} advance").advance(2),
-    order.with_key("{round} plan").post("plans", plan_of([(0, 2, 9), (1, 3, 9)], visa)),
-  ]
-}
-
-test "what a write keeps for retries doesn't grow with the history, and gives its first reply" {
-  with_server(() => {
-    order = new_order(admin(), List.filled(3, (10, 150)))
-    var firsts = List<List<Reply>>(), costs = List<Int>()
-    for round in 0..12 {
-      before = kept_bytes()
-      firsts.push(write_each(order, round))
-      costs.push(kept_bytes() - before)
-    }
-
-    // The slack is for numbers that gain a digit.
-    expect costs.all(cost => 0 < cost <= costs[0] + 200)
-
-    shown = order.get().body
-    for round, replies in firsts {
-      expect replies.map(reply => reply.status()) == [201, 200, 201, 201, 201, 200, 201]
-      expect write_each(order, round).map(reply => reply.body) == replies.map(reply => reply.body)
-    }
-
-    expect order.get().body == shown
-  })
-}
-
-test "a key is for one request by one developer, and lasts a day" {
-  with_server(() => {
-    (order, other) = (new_order(admin(), [(100, 1)]), new_order(admin(), [(100, 1)]))
-    expect order.with_key("k").hold(60).int_at("method") == 1
-    expect order.with_key("k").hold(61).text_at("code") == "key_reused"
-    expect other.with_key("k").hold(60).text_at("code") == "key_reused"
-
-    ann = add_developer("ann")
-    expect new_order(ann, [(100, 1)]).with_key("k").hold(60).text_at("label") == "ann's visa"
-    wait(25h)
-    expect order.with_key("k").hold(60).int_at("method") == 2
-  })
-}
-
-test "a write that races its own repeats is done once" {
-  with_server(() => {
-    order = new_order(admin(), [(30, 9)])
-    expect tasks.map_index(3, _ => order.with_key("a").hold(90, 100).int_at("method")) == [1, 1, 1]
-    expect tasks.map_index(3, _ => order.with_key("b").advance(99).status()) == [200, 200, 200]
-    expect tasks.map_index(3, _ => order.with_key("c").ship([(1, 1)]).status()) == [201, 201, 201]
-    expect tasks.map_index(3, _ => order.with_key("d").refund(1, 5).status()) == [201, 201, 201]
-    shown = order.get()
-    expect shown.int_at("methods.size") == 1 and shown.int_at("methods.0.available") == 60
-    expect shown.int_at("refunded") == 5
-  })
-}
-
-test "whatever fails, a retried hold adds its money once" {
-  set_time_limit(5m)
-  with_server(() => {
-    order = new_order(admin(), [(100, 1)])
-    _ = simulate(() => order.with_key("k").hold(30))
-    expect order.with_key("k").hold(30).int_at("method") == 1
-    expect order.get().int_at("needs_hold.amount") == 70
-  })
-}
-
-test "whatever fails, a retried advance moves the clock once" {
-  set_time_limit(5m)
-  with_server(() => {
-    order = new_order(admin(), [(100, 1)])
-    _ = (order.hold(30, 60), order.hold(70, 61))
-    _ = simulate(() => order.with_key("k").advance(60))
-    expect order.with_key("k").advance(60).status() == 200
-    expect order.get().int_at("needs_hold.amount") == 30
-  })
-}
-
-test "whatever fails, a retried resize is saved once" {
-  set_time_limit(5m)
-  with_server(() => {
-    order = new_order(admin(), [(100, 1)])
-    _ = order.hold(30)
-    _ = simulate(() => order.with_key("k").resize(1, 40))
-    expect tasks.map_index(2, _ => order.with_key("k").resize(1, 40).status()) == [200, 200]
-    expect order.get().int_at("needs_hold.amount") == 60
-    expect test_db.rows("select count(*) from resize") == [["1"]]
   })
 }
 

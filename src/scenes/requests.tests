@@ -1,6 +1,7 @@
 // The requests that scenes send.
 import json
 import server/scenarios { Reply, TestClient, as_user }
+import ./replies { moment_at }
 import ./sandbox { admin_token }
 
 // ## Callers
@@ -113,3 +114,23 @@ pub fn usual_plan(fresh_hold: Str? = some(visa)) -> Text {
 }
 
 pub fn small_plan() -> Text { plan_of([(1, 1, 1)], visa) }
+
+// Some days after the order's clock, as a reply writes it.
+pub fn Rehearsal.day(self, number: Int) -> Text {
+  json.encode(moment_at(@get(), "now") + 24h * number)
+}
+
+// Each fresh hold's method, amount and shipment, and its day counted from the order's clock.
+pub fn Rehearsal.fresh_holds(self, reply: Reply) -> List<(Int, Int, Int, Int)> {
+  now = moment_at(@get(), "now")
+  List.filled_by(reply.int_at("fresh_holds.size"), at => {
+    path = "fresh_holds.{at}"
+    day = (moment_at(reply, "{path}.at") - now).seconds() / a_day
+    (
+      reply.int_at("{path}.method"),
+      reply.int_at("{path}.amount"),
+      reply.int_at("{path}.shipment"),
+      day,
+    )
+  })
+}
