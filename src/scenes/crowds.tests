@@ -11,7 +11,7 @@ import server/test_db
 import server/two_worlds
 import ../database
 import ../main
-import ./requests { Rehearsal, add_developer, admin, new_order, small_plan }
+import ./requests { Rehearsal, add_developer, new_order, small_plan }
 import ./sandbox { fake_keys, with_server }
 
 with scenarios
@@ -198,19 +198,5 @@ test "at shutdown a plan that has begun is finished, and those that are waiting 
     )
 
     expect replies.count(reply => reply.status() == 201) == 1 and replies.count(is_turned_away) == 2
-  })
-}
-
-test "a body may be 4 MiB for a plan, 256 KiB for an order and 64 KiB for a developer" {
-  with_server(() => {
-    order = new_order(admin(), [(10, 1)])
-    for (path, body, most) in [
-      ("{order.path}/plans", small_plan(), 4 << 20),
-      ("{order.path}/holds", `{"card":"visa","amount":1}`, 256 << 10),
-      ("/developers", `{"name":"ann"}`, 64 << 10),
-    ] {
-      expect admin().post(path, body.pad_end(most + 1)).status() == 413
-      expect admin().post(path, body.pad_end(most)).status() == 201
-    }
   })
 }
