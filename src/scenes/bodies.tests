@@ -1,16 +1,8 @@
 // What any route's body may have.
-import error
 import json
 import keys { KeyChecks }
-import random
-import tasks
-import server/access_test
-import server/db
 import server/scenarios
 import server/test_db
-import server/two_worlds
-import ../database
-import ../main
 import ./requests { admin, new_order, small_plan }
 import ./sandbox { fake_keys, with_server }
 

@@ -1,17 +1,8 @@
 // Random rehearsals. The test keeps its own books from the replies, and judges each one by
 // SPEC.md's rules. The books share no code with the program, or with src/model.tests.
-import error
-import json
 import keys { KeyChecks }
 import random
-import tasks
-import server/access_test
-import server/db
 import server/scenarios
-import server/test_db
-import server/two_worlds
-import ../database
-import ../main
 import ./replies { money_of, shares_at }
 import ./requests { Rehearsal, admin, new_order }
 import ./sandbox { fake_keys, with_server }

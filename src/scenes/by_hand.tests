@@ -1,16 +1,8 @@
 // Following a forecast by hand, which has to give the same replies and the same refusals.
-import error
 import json
 import keys { KeyChecks }
 import random
-import tasks
-import server/access_test
-import server/db
 import server/scenarios { Reply }
-import server/test_db
-import server/two_worlds
-import ../database
-import ../main
 import ./replies { moment_at, shares_at }
 import ./requests { Rehearsal, a_day, admin, new_order, plan_body, plan_of, plan_routes }
 import ./sandbox { fake_keys, with_server }

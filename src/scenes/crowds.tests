@@ -1,16 +1,9 @@
 // A busy service, where forecasts and plans take turns.
-import error
-import json
 import keys { KeyChecks }
-import random
 import tasks
-import server/access_test
 import server/db { Db }
 import server/scenarios { Reply, TestClient, set_peer, wait }
 import server/test_db
-import server/two_worlds
-import ../database
-import ../main
 import ./requests { Rehearsal, add_developer, new_order, small_plan }
 import ./sandbox { fake_keys, with_server }
 

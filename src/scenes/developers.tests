@@ -1,16 +1,8 @@
 // Developers and their tokens, and keeping them apart.
-import error
-import json
 import keys { KeyChecks }
-import random
-import tasks
 import server/access_test { Customer }
-import server/db
 import server/scenarios { TestClient, anonymous }
-import server/test_db
 import server/two_worlds
-import ../database
-import ../main
 import ./requests {
   Rehearsal, add_developer, admin, new_order, plan_of, plan_routes, visa, with_token,
 }

@@ -1,6 +1,5 @@
 // The database's own rules, tried with rows that are saved behind the server's back.
 import keys { KeyChecks }
-import tasks
 import server/scenarios
 import server/test_db
 import ./requests { admin, new_order }

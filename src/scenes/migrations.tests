@@ -2,7 +2,6 @@
 import error
 import keys { KeyChecks }
 import sql
-import tasks
 import server/db { Schema }
 import server/scenarios
 import server/test_db

@@ -1,16 +1,6 @@
 // Orders, their holds and gift cards, and their clocks.
-import error
-import json
 import keys { KeyChecks }
-import random
-import tasks
-import server/access_test
-import server/db
 import server/scenarios { wait }
-import server/test_db
-import server/two_worlds
-import ../database
-import ../main
 import ./requests { add_developer, admin, new_order }
 import ./sandbox { fake_keys, with_server }
 

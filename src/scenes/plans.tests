@@ -1,16 +1,6 @@
 // Forecasting a plan, and carrying it out.
-import error
-import json
 import keys { KeyChecks }
-import random
-import tasks
-import server/access_test
-import server/db
 import server/scenarios { Reply }
-import server/test_db
-import server/two_worlds
-import ../database
-import ../main
 import ./replies { shares_at }
 import ./requests {
   Rehearsal, a_day, add_developer, admin, new_order, plan_body, plan_of, plan_routes, usual_order,

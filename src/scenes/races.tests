@@ -1,16 +1,7 @@
 // Requests that race each other on one order.
-import error
-import json
 import keys { KeyChecks }
-import random
 import tasks
-import server/access_test
-import server/db
 import server/scenarios
-import server/test_db
-import server/two_worlds
-import ../database
-import ../main
 import ./requests { admin, new_order, usual_order, usual_plan }
 import ./sandbox { fake_keys, is_edit_saved, with_server }
 

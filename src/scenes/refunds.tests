@@ -1,16 +1,6 @@
 // Refunds, and the trail that an order shows of them.
-import error
-import json
 import keys { KeyChecks }
-import random
-import tasks
-import server/access_test
-import server/db
 import server/scenarios
-import server/test_db
-import server/two_worlds
-import ../database
-import ../main
 import ./replies { shares_at }
 import ./requests { admin, new_order }
 import ./sandbox { fake_keys, with_server }

@@ -1,16 +1,6 @@
 // Resizing a hold.
-import error
-import json
 import keys { KeyChecks }
-import random
-import tasks
-import server/access_test
-import server/db
 import server/scenarios
-import server/test_db
-import server/two_worlds
-import ../database
-import ../main
 import ./replies { code_of, money_of, shares_at }
 import ./requests { Rehearsal, add_developer, admin, new_order, plan_of, usual_order, visa }
 import ./sandbox { fake_keys, with_server }

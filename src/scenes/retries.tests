@@ -1,16 +1,8 @@
 // Writes that are repeated under an idempotency key.
-import error
-import json
 import keys { KeyChecks }
-import random
 import tasks
-import server/access_test
-import server/db
 import server/scenarios { Reply, wait }
 import server/test_db
-import server/two_worlds
-import ../database
-import ../main
 import ./requests {
   Rehearsal, add_developer, admin, new_order, plan_of, usual_order, usual_plan, visa,
 }
