@@ -1,9 +1,4 @@
-import ./samples { day, order_of, trail }
-import ./shipping { Item }
-
-fn send(edit order: Order, line: Int) {
-  order.add_shipment(shipping.ship(order, [Item { line, quantity: 1 }]))
-}
+import ./samples { day, order_of, send, trail }
 
 fn give_back(edit order: Order, line: Int, amount: Amount) -> List<(Int, Int, Int)> {
   entries = refund(order, line, amount)
@@ -13,8 +8,8 @@ fn give_back(edit order: Order, line: Int, amount: Amount) -> List<(Int, Int, In
 
 test "a refund goes only to the line's own methods, latest first, even once they've expired" {
   var order = order_of([(50, 1), (40, 1)], [(:hold, 30, 1), (:hold, 30, 2), (:gift_card, 30, none)])
-  send(edit order, 1)
-  send(edit order, 2)
+  _ = send(edit order, [(1, 1)])
+  _ = send(edit order, [(2, 1)])
   order.set_clock(day(30))
   expect give_back(edit order, 1, 5) == [(1, 2, 5)]
   expect give_back(edit order, 1, 25) == [(1, 2, 15), (1, 1, 10)]
@@ -25,7 +20,7 @@ test "a refund goes only to the line's own methods, latest first, even once they
 
 test "goods that haven't shipped can't be refunded" {
   var order = order_of([(50, 2), (40, 1)], [(:hold, 140, 1)])
-  send(edit order, 1)
+  _ = send(edit order, [(1, 1)])
   expect give_back(edit order, 1, 51) fails :too_much(50)
   expect give_back(edit order, 2, 1) fails :too_much(0)
   expect give_back(edit order, 0, 1) fails :no_such_line
@@ -35,7 +30,7 @@ test "goods that haven't shipped can't be refunded" {
 test "a refund can be spent again from a gift card, but doesn't revive a hold" {
   var order =
     order_of([(60, 2)], [(:single_capture_hold, 10, 1), (:hold, 20, 2), (:gift_card, 30, none)])
-  send(edit order, 1)
+  _ = send(edit order, [(1, 1)])
   _ = give_back(edit order, 1, 60)
   expect order.methods.map(method => order.available(method)) == [0, 0, 30]
   expect order.open_quantity(order.line(1)) == 1

@@ -1,12 +1,7 @@
 import json
 import ./order { Mark }
 import ./refunding
-import ./samples { day, order_of }
-import ./shipping { Item }
-
-fn send(edit order: Order) {
-  order.add_shipment(shipping.ship(order, [Item { line: 1, quantity: 1 }]))
-}
+import ./samples { day, order_of, send }
 
 // Returns what each method can then pay.
 fn change(edit order: Order, method: Int, amount: Amount) -> List<Int> {
@@ -16,7 +11,7 @@ fn change(edit order: Order, method: Int, amount: Amount) -> List<Int> {
 
 test "a hold goes down to just what it has paid, whatever was refunded, and can be raised again" {
   var order = order_of([(30, 2)], [(:hold, 50, 1), (:hold, 7, 2)])
-  send(edit order)
+  _ = send(edit order, [(1, 1)])
   order.add_refund(refunding.refund(order, 1, 30))
   expect change(edit order, 1, 29) fails :below_captured(30)
   expect change(edit order, 1, 30) == [0, 7]
@@ -27,7 +22,7 @@ test "a hold goes down to just what it has paid, whatever was refunded, and can 
 test "a single-capture hold is resized until its capture, and then to no amount" {
   var order = order_of([(30, 2)], [(:single_capture_hold, 10, 1)])
   expect change(edit order, 1, 40) == [40]
-  send(edit order)
+  _ = send(edit order, [(1, 1)])
   expect change(edit order, 1, each(29, 30, 40, 41)) fails :closed
 }
 

@@ -1,5 +1,6 @@
 // Small orders for the tests of the rules.
 import ./order { Entry, Kind, Line, Method, Order }
+import ./shipping { Item }
 
 pub fn day(number: Int) -> Moment { Moment.epoch() + 24h * number }
 
@@ -31,4 +32,11 @@ pub fn order_of(lines: [(Int, Int)], methods: [(Kind, Int, Int?)]) -> Order {
 // Each entry's line, method and amount.
 pub fn trail(entries: [Entry]) -> List<(Int, Int, Int)> {
   entries.map(entry => (entry.line, entry.method, entry.amount))
+}
+
+// Ships these quantities of these lines, and returns the trail.
+pub fn send(edit order: Order, items: [(Int, Int)]) -> List<(Int, Int, Int)> {
+  shipment = shipping.ship(order, items.map(((line, quantity)) => Item { line, quantity }))
+  order.add_shipment(shipment)
+  trail(shipment.captures)
 }

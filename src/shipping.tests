@@ -1,11 +1,4 @@
-import ./samples { day, order_of, trail }
-
-// Ships these quantities of these lines, and returns the trail.
-fn send(edit order: Order, items: [(Int, Int)]) -> List<(Int, Int, Int)> {
-  shipment = ship(order, items.map(((line, quantity)) => Item { line, quantity }))
-  order.add_shipment(shipment)
-  trail(shipment.captures)
-}
+import ./samples { day, order_of, send }
 
 test "the money that expires first is spent first, line by line" {
   var order = order_of([(30, 2), (25, 2)], [(:gift_card, 40, none), (:hold, 50, 9), (:hold, 20, 3)])
