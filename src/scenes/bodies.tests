@@ -1,9 +1,9 @@
 // What any route's body may have.
 import json
 import keys { KeyChecks }
-import server/scenarios
+import server/scenarios { anonymous }
 import server/test_db
-import ./requests { admin, new_order, small_plan }
+import ./requests { add_developer, admin, new_order, plan_of, plan_routes, small_plan, visa }
 import ./sandbox { fake_keys, with_server }
 
 with scenarios
@@ -84,5 +84,29 @@ test "a body may be 4 MiB for a plan, 256 KiB for an order and 64 KiB for a deve
       expect admin().post(path, body.pad_end(most + 1)).status() == 413
       expect admin().post(path, body.pad_end(most)).status() == 201
     }
+  })
+}
+
+test "a name may have 100 characters, however many bytes they take" {
+  with_server(() => {
+    order = new_order(admin(), [(1, 1)])
+    body = `{"card":"NAME","amount":1}`
+    expect order.post("holds", body.replace("NAME", "é".repeat(100))).status() == 201
+    refused = order.post("holds", body.replace("NAME", "é".repeat(101)))
+    expect refused.status() == 400 and refused.text_at("field") == "card"
+    expect refused.text_at("error") == "card: must have 1 to 100 characters"
+  })
+}
+
+test "a forecast and a plan need a token, and a forecast's body may be 4 MiB too" {
+  with_server(() => {
+    order = new_order(add_developer("ann"), [(1000, 1)])
+    plan = plan_of([(0, 1, 1)], visa)
+    for route in plan_routes {
+      expect anonymous().post("{order.path}/{route}", plan).status() == 401
+    }
+
+    expect order.post("forecast", plan.pad_end(4 << 20)).status() == 200
+    expect order.post("forecast", plan.pad_end((4 << 20) + 1)).status() == 413
   })
 }

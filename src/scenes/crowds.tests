@@ -162,6 +162,7 @@ test "24 small plans that one developer sends at once are all carried out" {
 }
 
 test "a plan that's still being sent doesn't hold a turn" {
+  body = small_plan().pad_end(each(0, 4 << 20))
   with_server(() => {
     orders = crowd(1, 2)
     (quick, slow) = tasks.all(
@@ -169,7 +170,7 @@ test "a plan that's still being sent doesn't hold a turn" {
         wait(1s)
         orders[0].post("plans", small_plan())
       },
-      () => orders[1].client.with_slow_body(40s).post("{orders[1].path}/plans", small_plan()),
+      () => orders[1].client.with_slow_body(40s).post("{orders[1].path}/plans", body),
     )
 
     expect (quick.status(), slow.status()) == (201, 201)

@@ -95,6 +95,19 @@ test "a shipment that's still short before a fresh hold expires gets another" {
   })
 }
 
+test "a single-capture hold is filled first, even if more urgent money then lapses" {
+  with_server(() => {
+    order = new_order(admin(), [(6000, 1), (5000, 1)])
+    _ = (order.hold(5000, a_day), order.hold(5000, 7 * a_day, is_single: true))
+    _ = order.gift_card(1000)
+    forecast = order.post("forecast", plan_of([(0, 1, 1), (2, 2, 1)], visa))
+    expect shares_at(forecast, "shipments.0.lines.0.funding") == [(2, 5000), (1, 1000)]
+    expect shares_at(forecast, "lapses") == [(1, 4000)]
+    expect shares_at(forecast, "fresh_holds") == [(4, 4000)]
+    expect shares_at(forecast, "shipments.1.lines.0.funding") == [(4, 4000), (3, 1000)]
+  })
+}
+
 test "lapses are after the order's clock and up to the last shipment, by time and then number" {
   with_server(() => {
     order = new_order(admin(), [(10, 9)])

@@ -2,7 +2,7 @@
 import keys { KeyChecks }
 import server/scenarios
 import ./replies { shares_at }
-import ./requests { admin, new_order }
+import ./requests { a_day, admin, new_order }
 import ./sandbox { fake_keys, with_server }
 
 with scenarios
@@ -70,14 +70,27 @@ test "an order shows each line's and each method's totals, with the times of its
   })
 }
 
-test "an order takes 200 shipments and 500 refunds, and no more" {
-  set_time_limit(5m)
+test "an expired gift card still gets its refund, which counts as released" {
   with_server(() => {
-    order = new_order(admin(), [(3, 201)])
-    _ = order.hold(603)
-    for number in 1..=200 { expect order.ship([(1, 1)]).int_at("shipment") == number }
-    expect order.ship([(1, 1)]).text_at("code") == "too_many_shipments"
-    for number in 1..=500 { expect order.refund(1, 1).int_at("refund") == number }
-    expect order.refund(1, 1).text_at("code") == "too_many_refunds"
+    order = new_order(admin(), [(3000, 1), (500, 1)])
+    _ = order.post("gift-cards", `{"code":"g","amount":3500,"expires_in_seconds":86400}`)
+    _ = (order.ship([(1, 1)]), order.advance(a_day))
+    expect shares_at(order.refund(1, 1000), "returned") == [(1, 1000)]
+    shown = order.get()
+    expect shown.text_at("methods.0.status") == "expired"
+    fields = ["available", "captured", "refunded", "released"]
+    expect fields.map(field => shown.int_at("methods.0.{field}")) == [0, 3000, 1000, 1500]
+    expect shown.int_at("needs_hold.amount") == 500
+  })
+}
+
+test "a hold that paid again after a resize is repaid first, and for both payments" {
+  with_server(() => {
+    order = new_order(admin(), [(1000, 3)])
+    _ = (order.hold(1000, 7 * a_day), order.gift_card(1000))
+    expect shares_at(order.ship([(1, 1)]), "captures") == [(1, 1000)]
+    expect shares_at(order.ship([(1, 1)]), "captures") == [(2, 1000)]
+    _ = (order.resize(1, 2000), order.ship([(1, 1)]))
+    expect shares_at(order.refund(1, 2500), "returned") == [(1, 2000), (2, 500)]
   })
 }

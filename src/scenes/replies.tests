@@ -4,6 +4,10 @@ import server/scenarios { Reply }
 
 pub fn code_of(reply: Reply) -> (Int, Text) { (reply.status(), reply.text_at("code")) }
 
+pub fn words_of(reply: Reply) -> Text {
+  "{reply.status()} {reply.text_at("code")}: {reply.text_at("error")}"
+}
+
 pub fn moment_at(reply: Reply, path: Str) -> Moment {
   time.parse(reply.text_at(path)) else panic("a reply's times can be read")
 }

@@ -1,7 +1,7 @@
 // Resizing a hold.
 import keys { KeyChecks }
 import server/scenarios
-import ./replies { code_of, money_of, shares_at }
+import ./replies { code_of, money_of, shares_at, words_of }
 import ./requests { Rehearsal, add_developer, admin, new_order, plan_of, usual_order, visa }
 import ./sandbox { fake_keys, with_server }
 
@@ -134,7 +134,8 @@ test "an order takes 200 resizes, even to the same amount, and that limit is che
     for _ in 0..2 { expect order.with_key("k").resize(2, 14_000).status() == 200 }
     for _ in 1..200 { expect order.resize(2, 14_000).status() == 200 }
     for method in 1..=3 {
-      expect code_of(order.resize(method, 14_000)) == (409, "too_many_resizes")
+      expect words_of(order.resize(method, 14_000))
+        == "409 too_many_resizes: An order can have 200 resizes."
     }
 
     expect order.with_key("k").resize(2, 14_000).status() == 200
