@@ -1,9 +1,6 @@
 // Tests a history against the rules. A proof can't see into the database, so this is where the
 // proofs about an order begin. It runs on every request, and so takes only a few passes.
-import ./order {
-  Entry, Lines, Methods, Resize, Shipped, max_lines, max_methods, moved, paid_by, paid_for,
-  units_shipped,
-}
+import ./order { Entry, Lines, Methods, Resize, Shipped, moved, paid_by, paid_for, units_shipped }
 import ./rules
 
 pub fn passes(

@@ -1,10 +1,8 @@
 // Which methods a shipment takes its money from. This only puts the purses in an order, so a
 // mistake here could waste a hold, but couldn't overdraw one.
-import ./order { Method, Order, max_methods, max_total }
+import ./limits { max_methods }
+import ./order { Method, Order, max_total }
 import ./purse { Purse }
-
-// Choosing among these is a subset-sum problem, and each one can double the search.
-pub const max_open_single_holds = 20
 
 // The purses are the order's and cover the cost, and no sum of them can overflow.
 spec fn can_pay(order: Order, purses: [Purse], cost: Int) -> Bool {

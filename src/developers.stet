@@ -7,7 +7,7 @@ import server/http { Staff }
 import server/row
 import server/verbs { Verbs }
 import ./access
-import ./steps { Label }
+import ./limits { Label }
 
 pub fn add_routes(edit router: http.Router<Text>) {
   // A token is never stored, so a retry can't be sent the same one.

@@ -5,9 +5,10 @@ import server/db { Tx }
 import server/http { SignedIn }
 import server/row
 import ./access
+import ./limits { max_methods }
 import ./order {
   Entry, Line, Lines, Mark, Method, Methods, Order, Resize, Resizes, Shipment, Shipped,
-  admits_refund, admits_resize, admits_shipment, max_methods,
+  admits_refund, admits_resize, admits_shipment,
 }
 import ./planning { Plan, Span }
 

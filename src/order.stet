@@ -2,15 +2,10 @@
 import json { Json }
 import sql { Row }
 import ./audit
+import ./limits { max_lines, max_methods, max_resizes }
 import ./rules
 
-pub const max_lines = 100
-pub const max_methods = 100
-pub const max_shipments = 200
-pub const max_refunds = 500
-pub const max_resizes = 200
-
-// With these limits an order's total is under 2^53, so any client's JSON reader keeps it exact.
+// With these ranges an order's total is under 2^53, so any client's JSON reader keeps it exact.
 pub const max_total = 100_000_000_000_000
 pub type Price = Int where 0 <= it <= 100_000_000
 pub type Quantity = Int where 1 <= it <= 10_000
@@ -24,6 +19,10 @@ pub Line is Row
 pub type Kind = hold | single_capture_hold | gift_card
 pub Kind is Json
 pub Kind is Row
+
+pub fn hold_kind(is_single_capture: Bool) -> Kind {
+  if is_single_capture { :single_capture_hold } else { :hold }
+}
 
 // A way to pay, as it was added. The label is the pretend card's name, or the gift card's code.
 pub data Method {

@@ -2,15 +2,16 @@
 import error
 import json { Json }
 import ./choice
+import ./limits { Label, Seconds, max_methods, max_shipments, usual_hold_seconds }
 import ./order {
-  max_methods, Shipment, paid_by, paid_for, spendable, sum_of, usable, Amount, Mark, Method, Order,
-  amount_of, grew_from, max_shipments, max_total, units_shipped,
+  Amount, Mark, Method, Order, Shipment, amount_of, grew_from, hold_kind, max_total, paid_by,
+  paid_for, spendable, sum_of, units_shipped, usable,
 }
 import ./purse { Cents }
+import ./refusals
 import ./rules
-import ./shipping { Item, are_open, cost_of, units_asked }
+import ./shipping { Item, Items, are_open, cost_of, units_asked }
 import ./views
-import ./steps { Items, Label, Seconds }
 
 // ## What's asked
 
@@ -22,7 +23,7 @@ pub type Schedule = List<Planned> where 1 <= it.size <= max_shipments
 
 pub data HoldTerms {
   card: Label,
-  expires_in_seconds: Seconds = steps.usual_hold_seconds,
+  expires_in_seconds: Seconds = usual_hold_seconds,
   single_capture: Bool = false,
 }
 
@@ -166,7 +167,7 @@ fn time_of(now: Moment, schedule: Schedule, at: Int) -> Moment {
     fail error.bad_request("That's earlier than the shipment before it.", code: "out_of_order")
   }
 
-  if seconds == 0 { now } else { steps.later(now, seconds) }
+  if seconds == 0 { now } else { refusals.later(now, seconds) }
 }
 
 // Takes the items out of `open`, which has the units of each line that no earlier shipment takes.
@@ -230,7 +231,7 @@ fn ship_at(edit order: Order, stop: Stop, later: [Stop], terms: HoldTerms?) -> P
 
   spec earlier = order
   order.set_clock(stop.at)
-  steps.check_room_for_shipment(order)
+  refusals.check_room_for_shipment(order)
   spec unaided = order
   proof outlasts_the_wait(earlier, unaided, [stop] + later, terms)
 
@@ -275,15 +276,15 @@ fn fresh_hold(order: Order, terms: HoldTerms, lacking: Amount, later: [Stop]) ->
   claim never panics
   claim if succeeds {
     result.number == order.methods.size + 1 <= max_methods
-      and result.kind == steps.hold_kind(terms.single_capture)
+      and result.kind == hold_kind(terms.single_capture)
       and result.expires_at is some(end)
       and is_after(end, order.now, terms.expires_in_seconds)
       and result.initial_amount
         == lacking + if terms.single_capture { 0 } else { due_before(later, end) }
   }
 
-  kind = steps.hold_kind(terms.single_capture)
-  var hold = steps.next_method(order, kind, terms.card, lacking, terms.expires_in_seconds)
+  kind = hold_kind(terms.single_capture)
+  var hold = refusals.next_method(order, kind, terms.card, lacking, terms.expires_in_seconds)
   if not terms.single_capture {
     hold.initial_amount += later.sum(stop => if hold.has_expired(stop.at) { 0 } else { stop.price })
   }

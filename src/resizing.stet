@@ -1,5 +1,6 @@
 // Raising or lowering a hold.
-import ./order { Amount, Method, Order, Resize, admits_resize, max_resizes, method_total, paid_by }
+import ./limits { max_resizes }
+import ./order { Amount, Method, Order, Resize, admits_resize, method_total, paid_by }
 
 // `below_captured` has what has been captured, which is the least that the hold could be.
 pub type Refusal = too_many | no_such_method | gift_card | expired | closed | below_captured(Int)

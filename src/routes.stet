@@ -8,14 +8,13 @@ import server/owned
 import server/verbs { Verbs }
 import ./access
 import ./ledger { Locked }
-import ./order {
-  Amount, Kind, Line, Mark, Order, Price, Quantity, max_lines, max_refunds, max_resizes,
-}
+import ./limits { Label, Seconds, max_lines, max_refunds, max_resizes, usual_hold_seconds }
+import ./order { Amount, Kind, Line, Mark, Order, Price, Quantity, hold_kind }
 import ./planning { Plan, Span }
 import ./refunding
+import ./refusals
 import ./resizing
-import ./shipping
-import ./steps { Items, Label, Seconds }
+import ./shipping { Items }
 import ./views { Declined, MethodView, OrderView, PlanView, RefundView, ShipmentView }
 
 // A `change` is one transaction. If it's sent again with the same idempotency-key header, it gets
@@ -83,7 +82,7 @@ fn advance_clock(
   by: Advance,
 ) -> http.Noted<db.NoNote, Mark> {
   var locked = ledger.lock(edit tx, developer, id)
-  now = steps.later(locked.order.now, by.advance_seconds)
+  now = refusals.later(locked.order.now, by.advance_seconds)
   locked.set_clock(edit tx, now)
   http.Noted { note: (), reply: locked.order.mark() }
 }
@@ -97,13 +96,13 @@ fn show_advanced(developer: SignedIn<Text>, edit tx: Tx, mark: Mark) -> OrderVie
 data NewHold is Json {
   card: Label,
   amount: Amount,
-  expires_in_seconds: Seconds = steps.usual_hold_seconds,
+  expires_in_seconds: Seconds = usual_hold_seconds,
   single_capture: Bool = false,
 }
 
 fn add_hold(developer: SignedIn<Text>, edit tx: Tx, id: Int, new: NewHold) -> Created<MethodView> {
   var locked = ledger.lock(edit tx, developer, id)
-  kind = steps.hold_kind(new.single_capture)
+  kind = hold_kind(new.single_capture)
   Created(add_method(edit tx, edit locked, kind, new.card, new.amount, new.expires_in_seconds))
 }
 
@@ -135,7 +134,7 @@ fn add_method(
   amount: Amount,
   lifetime: Seconds?,
 ) -> MethodView {
-  method = steps.next_method(locked.order, kind, label, amount, lifetime)
+  method = refusals.next_method(locked.order, kind, label, amount, lifetime)
   locked.add_method(edit tx, method)
   views.of_method(locked.order, method)
 }
@@ -186,11 +185,11 @@ fn add_shipment(
   new: NewShipment,
 ) -> ShipmentReply {
   var locked = ledger.lock(edit tx, developer, id)
-  steps.check_room_for_shipment(locked.order)
+  refusals.check_room_for_shipment(locked.order)
   shipment = shipping.ship(locked.order, new.items) catch refusal {
     fail match refusal {
-      :no_such_line(line) => steps.no_such_line(line)
-      :not_open(line) => steps.not_open(line)
+      :no_such_line(line) => refusals.no_such_line(line)
+      :not_open(line) => refusals.not_open(line)
       :short(gaps) => return :declined(views.declined(locked.order, gaps))
     }
   }
@@ -241,8 +240,8 @@ fn refused(order: Order, refusal: planning.Refusal) -> error.Error {
   position = refusal.position
   by_hand = match refusal.cause {
     :other(other) => other
-    :shipment(:no_such_line(line)) => steps.no_such_line(line)
-    :shipment(:not_open(line)) => steps.not_open(line)
+    :shipment(:no_such_line(line)) => refusals.no_such_line(line)
+    :shipment(:not_open(line)) => refusals.not_open(line)
     :shipment(:short(gaps)) => {
       Declined { error: message, code, unfunded } = views.declined(order, gaps)
       return with_body(error.new(402), PlanRefused { error: message, code, unfunded, position })
@@ -282,7 +281,7 @@ fn add_refund(
 
   entries = refunding.refund(locked.order, new.line, new.amount) catch refusal {
     fail match refusal {
-      :no_such_line => steps.no_such_line(new.line)
+      :no_such_line => refusals.no_such_line(new.line)
       :too_much(most) =>
         error.conflict("Line {new.line} has {most} left to refund.", code: "exceeds_funding")
     }

@@ -1,7 +1,8 @@
 // What has to be true of an order's whole history, however many steps it has had.
+import ./limits { max_lines }
 import ./order {
-  Entry, Line, Method, Resize, Shipped, amount_of, max_lines, max_total, moved, paid_by, paid_for,
-  sum_of, units_shipped,
+  Entry, Line, Method, Resize, Shipped, amount_of, max_total, moved, paid_by, paid_for, sum_of,
+  units_shipped,
 }
 
 pub spec fn hold(

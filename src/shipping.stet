@@ -1,6 +1,7 @@
 // Funding a shipment in full, or refusing it.
 import ./choice
 import ./coverage { Gap, Goods }
+import ./limits { max_lines }
 import ./order {
   Entry, Line, Order, Quantity, Shipment, Shipped, admits_shipment, amount_of, max_total, paid_by,
   paid_for, spendable, units_shipped, usable,
@@ -10,6 +11,7 @@ import ./rules
 
 // Part of a request to ship. If several name one line, they add up.
 pub data Item { line: Int, quantity: Quantity }
+pub type Items = List<Item> where 1 <= it.size <= max_lines
 
 pub type Refusal = no_such_line(Int) | not_open(Int) | short(List<Gap>)
 

@@ -1,21 +1,9 @@
-// The limits on each step of a rehearsal, and the words in which it's refused.
+// Holding an order to its limits, and the words in which a request is refused.
 import error
-import ./choice { max_open_single_holds }
-import ./order { Amount, Kind, Method, Order, max_lines, max_methods, max_shipments }
-import ./shipping { Item }
-
-type ShortText = Text where 1 <= it.char_count() <= 100
-
-// Any name that a caller gives. The database would refuse a NUL, but can't say whose it was.
-pub type Label = ShortText where not it.contains("\0"), "can't have a NUL"
-
-pub type Seconds = Int where it >= 1
-pub type Items = List<Item> where 1 <= it.size <= max_lines
+import ./limits { Seconds, last_moment, max_methods, max_open_single_holds, max_shipments }
+import ./order { Amount, Kind, Method, Order }
 
 // ## The clock
-
-// The end of the year 9999, after which a time can't be written in JSON.
-const last_moment = Moment.from_seconds(253_402_300_799)
 
 pub fn later(now: Moment, seconds: Seconds) -> Moment {
   if seconds > (last_moment - now).seconds() {
@@ -26,12 +14,6 @@ pub fn later(now: Moment, seconds: Seconds) -> Moment {
 }
 
 // ## Holds and gift cards
-
-pub const usual_hold_seconds = 7 * 24 * 60 * 60
-
-pub fn hold_kind(is_single_capture: Bool) -> Kind {
-  if is_single_capture { :single_capture_hold } else { :hold }
-}
 
 // Returns the method that the order would get, if it has room for it.
 pub fn next_method(
