@@ -163,11 +163,8 @@ fn time_of(now: Moment, schedule: Schedule, at: Int) -> Moment {
   require 0 <= at < schedule.size
 
   seconds = schedule[at].after_seconds
-  if at > 0 and seconds < schedule[at - 1].after_seconds {
-    fail error.bad_request("That's earlier than the shipment before it.", code: "out_of_order")
-  }
-
-  if seconds == 0 { now } else { refusals.later(now, seconds) }
+  if at > 0 and seconds < schedule[at - 1].after_seconds { fail refusals.out_of_order() }
+  if seconds == 0 { now } else { refusals.checked_time(now, seconds) }
 }
 
 // Takes the items out of `open`, which has the units of each line that no earlier shipment takes.
@@ -284,7 +281,7 @@ fn fresh_hold(order: Order, terms: HoldTerms, lacking: Amount, later: [Stop]) ->
   }
 
   kind = hold_kind(terms.single_capture)
-  var hold = refusals.next_method(order, kind, terms.card, lacking, terms.expires_in_seconds)
+  var hold = refusals.checked_method(order, kind, terms.card, lacking, terms.expires_in_seconds)
   if not terms.single_capture {
     hold.initial_amount += later.sum(stop => if hold.has_expired(stop.at) { 0 } else { stop.price })
   }

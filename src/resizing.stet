@@ -3,7 +3,7 @@ import ./limits { max_resizes }
 import ./order { Amount, Method, Order, Resize, admits_resize, method_total, paid_by }
 
 // `below_captured` has what has been captured, which is the least that the hold could be.
-pub type Refusal = too_many | no_such_method | gift_card | expired | closed | below_captured(Int)
+pub type Refusal = no_such_method | gift_card | expired | closed | below_captured(Int)
 
 spec fn can_become(order: Order, method: Method, amount: Int) -> Bool {
   captured = paid_by(order.captures, method.number)
@@ -14,20 +14,16 @@ spec fn can_become(order: Order, method: Method, amount: Int) -> Bool {
 
 // Returns the row that the resize adds to the order.
 pub fn resize(order: Order, method: Int, amount: Amount) -> Resize {
+  proved require order.resizes.size < max_resizes
   claim never panics
   claim succeeds
-    == (order.resizes.size < max_resizes
-      and order.methods.get(method - 1) is some(hold)
-      and can_become(order, hold, amount))
-  claim (fails :too_many) == (order.resizes.size == max_resizes)
-  claim (fails :no_such_method)
-    == (order.resizes.size < max_resizes and not (1 <= method <= order.methods.size))
+    == (order.methods.get(method - 1) is some(hold) and can_become(order, hold, amount))
+  claim (fails :no_such_method) == not (1 <= method <= order.methods.size)
   claim if succeeds { result.method == method and result.amount == amount }
 
   // The order still keeps every rule once the resize is added.
   claim if succeeds { admits_resize(order, result) }
 
-  if order.resizes.size >= max_resizes { fail Refusal.too_many }
   if not (1 <= method <= order.methods.size) { fail Refusal.no_such_method }
   hold = order.method(method)
   if hold.kind == :gift_card { fail Refusal.gift_card }

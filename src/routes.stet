@@ -8,7 +8,7 @@ import server/owned
 import server/verbs { Verbs }
 import ./access
 import ./ledger { Locked }
-import ./limits { Label, Seconds, max_lines, max_refunds, max_resizes, usual_hold_seconds }
+import ./limits { Label, Seconds, max_lines, usual_hold_seconds }
 import ./order { Amount, Kind, Line, Mark, Order, Price, Quantity, hold_kind }
 import ./planning { Plan, Span }
 import ./refunding
@@ -82,7 +82,7 @@ fn advance_clock(
   by: Advance,
 ) -> http.Noted<db.NoNote, Mark> {
   var locked = ledger.lock(edit tx, developer, id)
-  now = refusals.later(locked.order.now, by.advance_seconds)
+  now = refusals.checked_time(locked.order.now, by.advance_seconds)
   locked.set_clock(edit tx, now)
   http.Noted { note: (), reply: locked.order.mark() }
 }
@@ -115,12 +115,6 @@ fn add_gift_card(
   new: NewGiftCard,
 ) -> Created<MethodView> {
   var locked = ledger.lock(edit tx, developer, id)
-
-  // Otherwise its balance could be spent twice.
-  if locked.order.methods.any(method => method.kind == :gift_card and method.label == new.code) {
-    fail error.conflict("The order already has that gift card.", code: "duplicate_gift_card")
-  }
-
   Created(
     add_method(edit tx, edit locked, :gift_card, new.code, new.amount, new.expires_in_seconds)
   )
@@ -134,7 +128,7 @@ fn add_method(
   amount: Amount,
   lifetime: Seconds?,
 ) -> MethodView {
-  method = refusals.next_method(locked.order, kind, label, amount, lifetime)
+  method = refusals.checked_method(locked.order, kind, label, amount, lifetime)
   locked.add_method(edit tx, method)
   views.of_method(locked.order, method)
 }
@@ -145,18 +139,9 @@ fn resize_hold(developer: SignedIn<Text>, edit tx: Tx, id: Int, new: NewSize) ->
   claim never uses Db.write except [Locked.add_resize]
 
   var locked = ledger.lock(edit tx, developer, id)
+  refusals.check_room_for_resize(locked.order)
   resize = resizing.resize(locked.order, new.method, new.amount) catch refusal {
-    fail match refusal {
-      :too_many =>
-        error.conflict("An order can have {max_resizes} resizes.", code: "too_many_resizes")
-      :no_such_method =>
-        error.bad_request("The order has no method {new.method}.", code: "no_such_method")
-      :gift_card => error.conflict("A gift card can't be resized.", code: "cannot_resize")
-      :expired => error.conflict("That hold has expired.", code: "cannot_resize")
-      :closed => error.conflict("That hold has had its single capture.", code: "cannot_resize")
-      :below_captured(captured) =>
-        error.conflict("That hold has already paid {captured}.", code: "cannot_resize")
-    }
+    fail refusals.of_resize(new.method, refusal)
   }
 
   locked.add_resize(edit tx, resize)
@@ -275,16 +260,9 @@ fn add_refund(
   new: NewRefund,
 ) -> Created<RefundView> {
   var locked = ledger.lock(edit tx, developer, id)
-  if locked.order.refund_count() >= max_refunds {
-    fail error.conflict("An order can have {max_refunds} refunds.", code: "too_many_refunds")
-  }
-
+  refusals.check_room_for_refund(locked.order)
   entries = refunding.refund(locked.order, new.line, new.amount) catch refusal {
-    fail match refusal {
-      :no_such_line => refusals.no_such_line(new.line)
-      :too_much(most) =>
-        error.conflict("Line {new.line} has {most} left to refund.", code: "exceeds_funding")
-    }
+    fail refusals.of_refund(new.line, refusal)
   }
 
   locked.add_refund(edit tx, entries)
