@@ -15,6 +15,7 @@ import ./access { Role }
 import ./database
 import ./developers
 import ./ledger
+import ./refusals
 import ./routes
 import ./turns
 
@@ -89,7 +90,7 @@ fn main() {
           port,
           http_config,
           request => access.sign_in(request, admin_token),
-          http.json_errors,
+          refusals.reply,
           add_routes,
           order: turns.PlansTakeTurns {},
         )

@@ -1,11 +1,17 @@
-// Holding an order to its limits, and the words in which a request is refused.
+// Every check of an order against src/limits.stet, and the words and reply of every refusal that's
+// about an order. A plan is refused by the same functions as a step that's taken by hand.
 import error
+import json { Json, RawJson }
+import server/http
 import ./limits {
   Seconds, last_moment, max_methods, max_open_single_holds, max_refunds, max_resizes, max_shipments,
 }
 import ./order { Amount, Kind, Method, Order }
+import ./planning
 import ./refunding
 import ./resizing
+import ./shipping
+import ./views
 
 // ## The clock
 
@@ -16,10 +22,6 @@ pub fn checked_time(now: Moment, seconds: Seconds) -> Moment {
   }
 
   now + Duration.from_seconds(seconds)
-}
-
-pub fn out_of_order() -> error.Error {
-  error.bad_request("That's earlier than the shipment before it.", code: "out_of_order")
 }
 
 // ## Holds and gift cards
@@ -102,10 +104,67 @@ pub fn check_room_for_shipment(order: Order) {
   }
 }
 
-pub fn no_such_line(line: Int) -> error.Error {
+pub fn of_shipment(order: Order, refusal: shipping.Refusal) -> error.Error {
+  proved require if refusal is :short(gaps) { views.can_show(order, gaps) }
+  claim never panics
+
+  match refusal {
+    :no_such_line(line) => no_such_line(line)
+    :not_open(line) =>
+      error.conflict("Line {line} hasn't that many left to ship.", code: "not_open")
+    :short(gaps) => {
+      declined = error.new(
+        402,
+        "The shipment can't be fully funded, so nothing was charged.",
+        code: "insufficient_funds",
+      )
+      with_field(declined, :unfunded, json.encode(views.of_gaps(order, gaps)))
+    }
+  }
+}
+
+fn no_such_line(line: Int) -> error.Error {
   error.bad_request("The order has no line {line}.", code: "no_such_line")
 }
 
-pub fn not_open(line: Int) -> error.Error {
-  error.conflict("Line {line} hasn't that many left to ship.", code: "not_open")
+// ## Plans
+
+pub fn out_of_order() -> error.Error {
+  error.bad_request("That's earlier than the shipment before it.", code: "out_of_order")
+}
+
+// What the step would get by hand, and its shipment's place in the plan.
+pub fn of_plan(order: Order, refusal: planning.Refusal) -> error.Error {
+  proved require if refusal.cause is :shipment(:short(gaps)) { views.can_show(order, gaps) }
+
+  by_hand = match refusal.cause {
+    :shipment(cause) => of_shipment(order, cause)
+    :other(other) => other
+  }
+
+  with_field(by_hand, :position, json.encode(refusal.position))
+}
+
+// ## Replies
+
+// An error has no room for these, so each one's JSON is attached to it under the field's name.
+type Field = unfunded | position
+
+data Body is Json { error: Text, code: Text, unfunded: RawJson?, position: RawJson? }
+
+fn with_field(take failure: error.Error, field: Field, take value: Text) -> error.Error {
+  error.with_attachment(failure, field.name, value.into_bytes())
+}
+
+fn field_of(failure: error.Error, field: Field) -> RawJson? {
+  (_, value) = try failure.attachments().first_where(((name, _)) => name == field.name)
+  RawJson.read_json(value.utf8() else panic("JSON is text")) else panic("it was written as JSON")
+}
+
+// The server sends every failure through this, on any route.
+pub fn reply(request: http.Request, failure: error.Error) -> http.Response {
+  (unfunded, position) = (field_of(failure, :unfunded), field_of(failure, :position))
+  if unfunded is none and position is none { return http.json_errors(request, failure) }
+  body = Body { error: failure.public_message(), code: failure.client_code(), unfunded, position }
+  http.json(failure.status, json.encode(body))
 }

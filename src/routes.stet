@@ -1,5 +1,4 @@
 // The routes for orders.
-import error
 import json { Json }
 import sql { Row }
 import server/db { Db, Page, Tx }
@@ -9,13 +8,13 @@ import server/verbs { Verbs }
 import ./access
 import ./ledger { Locked }
 import ./limits { Label, Seconds, max_lines, usual_hold_seconds }
-import ./order { Amount, Kind, Line, Mark, Order, Price, Quantity, hold_kind }
+import ./order { Amount, Kind, Line, Mark, Price, Quantity, hold_kind }
 import ./planning { Plan, Span }
 import ./refunding
 import ./refusals
 import ./resizing
 import ./shipping { Items }
-import ./views { Declined, MethodView, OrderView, PlanView, RefundView, ShipmentView }
+import ./views { MethodView, OrderView, PlanView, RefundView, ShipmentView }
 
 // A `change` is one transaction. If it's sent again with the same idempotency-key header, it gets
 // the first reply.
@@ -33,10 +32,8 @@ pub fn add_routes(edit router: http.Router<Text>) {
 
 // These wait for a turn, so src/turns.stet lists them too.
 pub fn add_plan_routes(edit router: http.Router<Text>) {
-  router.with_errors(plan_errors, group => {
-    group.query("POST /orders/:id/forecast", forecast)
-    group.change_then("POST /orders/:id/plans", carry_out, show_carried_out)
-  })
+  router.query("POST /orders/:id/forecast", forecast)
+  router.change_then("POST /orders/:id/plans", carry_out, show_carried_out)
 }
 
 // ## Orders
@@ -152,42 +149,27 @@ fn resize_hold(developer: SignedIn<Text>, edit tx: Tx, id: Int, new: NewSize) ->
 
 data NewShipment is Json { items: Items }
 
-type ShipmentReply = funded(ShipmentView) | declined(Declined)
-
-ShipmentReply is http.Reply {
-  fn respond(take self) -> http.Response {
-    match self {
-      :funded(shipment) => http.json(201, json.encode(shipment))
-      :declined(why) => http.json(402, json.encode(why))
-    }
-  }
-}
-
 fn add_shipment(
   developer: SignedIn<Text>,
   edit tx: Tx,
   id: Int,
   new: NewShipment,
-) -> ShipmentReply {
+) -> Created<ShipmentView> {
   var locked = ledger.lock(edit tx, developer, id)
   refusals.check_room_for_shipment(locked.order)
   shipment = shipping.ship(locked.order, new.items) catch refusal {
-    fail match refusal {
-      :no_such_line(line) => refusals.no_such_line(line)
-      :not_open(line) => refusals.not_open(line)
-      :short(gaps) => return :declined(views.declined(locked.order, gaps))
-    }
+    fail refusals.of_shipment(locked.order, refusal)
   }
 
   locked.add_shipment(edit tx, shipment)
-  :funded(views.of_shipment(locked.order, shipment))
+  Created(views.of_shipment(locked.order, shipment))
 }
 
 // ## Plans
 
 fn forecast(developer: SignedIn<Text>, edit tx: Tx, id: Int, plan: Plan) -> PlanView {
   order = ledger.load(edit tx, developer, id)
-  outcome = planning.play(order, plan) catch refusal { fail refused(order, refusal) }
+  outcome = planning.play(order, plan) catch refusal { fail refusals.of_plan(order, refusal) }
   views.of_plan(outcome.order, outcome.span)
 }
 
@@ -200,7 +182,7 @@ fn carry_out(
 ) -> http.Noted<db.NoNote, Span> {
   var locked = ledger.lock(edit tx, developer, id)
   span = locked.carry_out(edit tx, plan) catch planning.Refusal(refusal) {
-    fail refused(locked.order, refusal)
+    fail refusals.of_plan(locked.order, refusal)
   }
 
   http.Noted { note: (), reply: span }
@@ -208,45 +190,6 @@ fn carry_out(
 
 fn show_carried_out(developer: SignedIn<Text>, edit tx: Tx, span: Span) -> Created<PlanView>? {
   Created(views.of_plan(ledger.load_as_of(edit tx, developer, span.end), span))
-}
-
-// What the step would get by hand, and its shipment's place in the plan.
-data PlanRefused is Json {
-  error: Text,
-  code: Text,
-  unfunded: views.Shortfall? = none,
-  position: Int,
-}
-
-// An error has no room for `position` or `unfunded`, so its whole body is attached to it.
-fn refused(order: Order, refusal: planning.Refusal) -> error.Error {
-  proved require if refusal.cause is :shipment(:short(gaps)) { views.can_show(order, gaps) }
-
-  position = refusal.position
-  by_hand = match refusal.cause {
-    :other(other) => other
-    :shipment(:no_such_line(line)) => refusals.no_such_line(line)
-    :shipment(:not_open(line)) => refusals.not_open(line)
-    :shipment(:short(gaps)) => {
-      Declined { error: message, code, unfunded } = views.declined(order, gaps)
-      return with_body(error.new(402), PlanRefused { error: message, code, unfunded, position })
-    }
-  }
-
-  with_body(by_hand, PlanRefused {
-    error: by_hand.public_message(),
-    code: by_hand.client_code(),
-    position,
-  })
-}
-
-fn with_body(take failure: error.Error, body: PlanRefused) -> error.Error {
-  error.with_attachment(failure, "body", json.encode(body).into_bytes())
-}
-
-fn plan_errors(_: http.Request, failure: error.Error) -> http.Response {
-  (_, body) = failure.attachments().first() else fail failure
-  http.json(failure.status, body.utf8() else panic("JSON is text"))
 }
 
 // ## Refunds

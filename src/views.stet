@@ -87,7 +87,7 @@ fn of_line(order: Order, line: Line) -> LineView {
 
 // ## Unfunded goods
 
-pub data Shortfall { amount: Int, lines: List<UnfundedLine> }
+pub data Shortfall is Json { amount: Int, lines: List<UnfundedLine> }
 pub data UnfundedLine is Json { line: Int, sku: Text, quantity: Int, amount: Int }
 pub UnfundedLine is row_ids.Searchable { skip sku }  // A line is never deleted.
 
@@ -107,7 +107,7 @@ pub spec fn can_show(order: Order, gaps: [Gap]) -> Bool {
     and gaps.sum(gap => gap.amount) <= max_total
 }
 
-fn of_gaps(order: Order, gaps: [Gap]) -> Shortfall {
+pub fn of_gaps(order: Order, gaps: [Gap]) -> Shortfall {
   proved require can_show(order, gaps)
   claim never panics
   claim shows(result, order, gaps)
@@ -122,21 +122,6 @@ fn of_gaps(order: Order, gaps: [Gap]) -> Shortfall {
         amount: gap.amount,
       }
     }),
-  }
-}
-
-// This has the fields of any other error, and says which of the shipment's lines lack money.
-pub data Declined is Json { error: Literal, code: Literal, unfunded: Shortfall }
-
-pub fn declined(order: Order, gaps: [Gap]) -> Declined {
-  proved require can_show(order, gaps)
-  claim never panics
-  claim shows(result.unfunded, order, gaps)
-
-  Declined {
-    error: "The shipment can't be fully funded, so nothing was charged.",
-    code: "insufficient_funds",
-    unfunded: of_gaps(order, gaps),
   }
 }
 
