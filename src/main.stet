@@ -15,9 +15,9 @@ import ./access { Role }
 import ./database
 import ./developers
 import ./ledger
+import ./plan_routes
 import ./refusals
 import ./routes
-import ./turns
 
 // Only these functions write to the database, so no route can change an order without its lock,
 // or without proving that the order keeps its rules.
@@ -41,21 +41,18 @@ claim before ledger.lock inside routes.advance_clock,
     routes.resize_hold,
     routes.add_shipment,
     routes.add_refund,
-    routes.carry_out {
+    plan_routes.carry_out {
   ledger.lock never called
 }
 
 fn add_routes(edit router: http.Router<Text>) {
-  router.with(http.Options { max_body: 64 << 10 }, group => developers.add_routes(edit group))
+  // A body may be 64 KiB, unless its route asks for more.
+  router.with(http.Options { max_body: 64 << 10 }, group => {
+    developers.add_routes(edit group)
+    routes.add_routes(edit group)
+    plan_routes.add_routes(edit group)
+  })
 
-  // The largest order is 130 KB of escaped JSON, and its longest trail takes about 0.1 s to show.
-  router.with(http.Options { max_body: 256 << 10, cpu: 1s }, group => routes.add_routes(edit group))
-
-  // The longest plan takes about 0.1 s to play.
-  router.with(
-    http.Options { cpu: 5s, time_limit: turns.time_limit },
-    group => routes.add_plan_routes(edit group),
-  )
   router.health("/healthz", () => true)
 }
 
@@ -69,9 +66,7 @@ fn main() {
     fail config.invalid("ADMIN_TOKEN", "it's under 16 bytes, so it could be guessed")
   }
 
-  // A plan's body is read before its turn. That can't be done on a route that raises `max_body`,
-  // so the server has the plans' limit, and every other group of routes lowers it.
-  http_config = http.Config { max_body: turns.max_body, staff_role: Int(Role.admin) }
+  http_config = http.Config { max_body: plan_routes.max_body, staff_role: Int(Role.admin) }
 
   // Check the settings first, since a migration can't be undone.
   http_config.validate(host)
@@ -92,7 +87,7 @@ fn main() {
           request => access.sign_in(request, admin_token),
           refusals.reply,
           add_routes,
-          order: turns.PlansTakeTurns {},
+          order: plan_routes.TakeTurns {},
         )
       }
     })

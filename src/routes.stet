@@ -1,4 +1,4 @@
-// The routes for orders.
+// The routes for orders, other than those in src/plan_routes.stet.
 import json { Json }
 import sql { Row }
 import server/db { Db, Page, Tx }
@@ -9,31 +9,27 @@ import ./access
 import ./ledger { Locked }
 import ./limits { Label, Seconds, max_lines, usual_hold_seconds }
 import ./order { Amount, Kind, Line, Mark, Price, Quantity, hold_kind }
-import ./planning { Plan, Span }
 import ./refunding
 import ./refusals
 import ./resizing
 import ./shipping { Items }
-import ./views { MethodView, OrderView, PlanView, RefundView, ShipmentView }
+import ./views { MethodView, OrderView, RefundView, ShipmentView }
 
 // A `change` is one transaction. If it's sent again with the same idempotency-key header, it gets
 // the first reply.
 pub fn add_routes(edit router: http.Router<Text>) {
-  router.change("POST /orders", add_order)
-  router.read("GET /orders", list_orders)
-  router.query("GET /orders/:id", show_order)
-  router.change_then("POST /orders/:id/clock", advance_clock, show_advanced)
-  router.change("POST /orders/:id/holds", add_hold)
-  router.change("POST /orders/:id/gift-cards", add_gift_card)
-  router.change("POST /orders/:id/resize", resize_hold)
-  router.change("POST /orders/:id/shipments", add_shipment)
-  router.change("POST /orders/:id/refunds", add_refund)
-}
-
-// These wait for a turn, so src/turns.stet lists them too.
-pub fn add_plan_routes(edit router: http.Router<Text>) {
-  router.query("POST /orders/:id/forecast", forecast)
-  router.change_then("POST /orders/:id/plans", carry_out, show_carried_out)
+  // The largest order is 130 KB of escaped JSON, and its longest trail takes about 0.1 s to show.
+  router.with(http.Options { max_body: 256 << 10, cpu: 1s }, group => {
+    group.change("POST /orders", add_order)
+    group.read("GET /orders", list_orders)
+    group.query("GET /orders/:id", show_order)
+    group.change_then("POST /orders/:id/clock", advance_clock, show_advanced)
+    group.change("POST /orders/:id/holds", add_hold)
+    group.change("POST /orders/:id/gift-cards", add_gift_card)
+    group.change("POST /orders/:id/resize", resize_hold)
+    group.change("POST /orders/:id/shipments", add_shipment)
+    group.change("POST /orders/:id/refunds", add_refund)
+  })
 }
 
 // ## Orders
@@ -163,33 +159,6 @@ fn add_shipment(
 
   locked.add_shipment(edit tx, shipment)
   Created(views.of_shipment(locked.order, shipment))
-}
-
-// ## Plans
-
-fn forecast(developer: SignedIn<Text>, edit tx: Tx, id: Int, plan: Plan) -> PlanView {
-  order = ledger.load(edit tx, developer, id)
-  outcome = planning.play(order, plan) catch refusal { fail refusals.of_plan(order, refusal) }
-  views.of_plan(outcome.order, outcome.span)
-}
-
-// The reply can be megabytes, so only the plan's place in the history is kept for retries.
-fn carry_out(
-  developer: SignedIn<Text>,
-  edit tx: Tx,
-  id: Int,
-  plan: Plan,
-) -> http.Noted<db.NoNote, Span> {
-  var locked = ledger.lock(edit tx, developer, id)
-  span = locked.carry_out(edit tx, plan) catch planning.Refusal(refusal) {
-    fail refusals.of_plan(locked.order, refusal)
-  }
-
-  http.Noted { note: (), reply: span }
-}
-
-fn show_carried_out(developer: SignedIn<Text>, edit tx: Tx, span: Span) -> Created<PlanView>? {
-  Created(views.of_plan(ledger.load_as_of(edit tx, developer, span.end), span))
 }
 
 // ## Refunds
