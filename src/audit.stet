@@ -2,6 +2,7 @@
 // proofs about an order begin. It runs on every request, and so takes only a few passes.
 import ./order { Entry, Lines, Methods, Resize, Shipped, moved, paid_by, paid_for, units_shipped }
 import ./rules
+import ./tally
 
 pub fn passes(
   lines: Lines,
@@ -31,32 +32,13 @@ fn are_known(entries: [Entry], lines: Lines, methods: Methods) -> Bool {
   entries.all(entry => 1 <= entry.line <= lines.size and 1 <= entry.method <= methods.size)
 }
 
-// Adds up the rows' amounts for each key below `size`.
-pub inline fn tally<T>(
-  rows: [T],
-  size: Size,
-  key: fn(T) -> Int,
-  amount: fn(T) -> Int,
-) -> List<i128> {
-  var totals = List.filled(size, i128(0))
-  for at, row in rows {
-    invariant every slot in 0..size {
-      totals[slot] == rows[..at].sum(each => if key(each) == slot { amount(each) } else { 0 })
-    }
-
-    totals[key(row)] += amount(row)
-  }
-
-  totals
-}
-
 fn is_shipped_and_funded(lines: Lines, shipped: [Shipped], captures: [Entry]) -> Bool {
   proved require every row in shipped { 1 <= row.line <= lines.size }
   proved require every entry in captures { 1 <= entry.line <= lines.size }
   claim result == rules.is_shipped_and_funded(lines, shipped, captures)
 
-  units = tally(shipped, lines.size + 1, row => row.line, row => row.quantity)
-  paid = tally(captures, lines.size + 1, entry => entry.line, entry => entry.amount)
+  units = tally.by_key(shipped, lines.size + 1, row => row.line, row => row.quantity)
+  paid = tally.by_key(captures, lines.size + 1, entry => entry.line, entry => entry.amount)
   lines.all(line => {
     units[line.number] <= line.quantity
       and paid[line.number] == line.unit_price * units[line.number]
@@ -73,8 +55,8 @@ fn is_within_balances(
   proved require every entry in refunds { 1 <= entry.method <= methods.size }
   claim result == rules.is_within_balances(methods, captures, refunds, resizes)
 
-  paid = tally(captures, methods.size + 1, entry => entry.method, entry => entry.amount)
-  repaid = tally(refunds, methods.size + 1, entry => entry.method, entry => entry.amount)
+  paid = tally.by_key(captures, methods.size + 1, entry => entry.method, entry => entry.amount)
+  repaid = tally.by_key(refunds, methods.size + 1, entry => entry.method, entry => entry.amount)
   methods.all(method => {
     restored = if method.kind == :gift_card { repaid[method.number] } else { 0 }
     paid[method.number] <= restored + method.amount_after(resizes)

@@ -95,15 +95,12 @@ pub fn needs_hold(order: Order) -> List<Gap> {
     0,
   )
 
+  quantities = order.open_quantities()
   var open = List<Goods>()
   for at, line in order.lines {
     invariant open == open_goods(order)[..at]
 
-    open.push(Goods {
-      line: line.number,
-      unit_price: line.unit_price,
-      quantity: order.open_quantity(line),
-    })
+    open.push(Goods { line: line.number, unit_price: line.unit_price, quantity: quantities[at] })
   }
 
   gaps(open, order.funds())

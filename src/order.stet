@@ -4,6 +4,7 @@ import sql { Row }
 import ./audit
 import ./limits { max_lines, max_methods, max_resizes }
 import ./rules
+import ./tally
 
 // With these ranges an order's total is under 2^53, so any client's JSON reader keeps it exact.
 pub const max_total = 100_000_000_000_000
@@ -243,21 +244,15 @@ pub fn Order.shipment(self, number: Int) -> Shipment {
 
 pub fn Order.refund_count(self) -> Int { @refunds.last()?.event else 0 }
 
-pub fn Order.open_quantity(self, line: Line) -> Int {
-  claim result == line.quantity - units_shipped(@shipped, line.number)
-
-  line.quantity - @shipped.sum(row => if row.line == line.number { row.quantity } else { 0 })
-}
-
-// The same for every line, in one pass. A plan asks for each of its shipments, inside a
-// transaction, so a pass over the history for each line would take too long.
+// How many units each line has left to ship. A plan asks for each of its shipments, inside a
+// transaction, so this makes one pass over the history, and not one for each line.
 pub fn Order.open_quantities(self) -> List<Int> {
   claim result.size == @lines.size
   claim every at, line in @lines {
     result[at] == line.quantity - units_shipped(@shipped, line.number)
   }
 
-  shipped = audit.tally(@shipped, @lines.size + 1, row => row.line, row => row.quantity)
+  shipped = tally.by_key(@shipped, @lines.size + 1, row => row.line, row => row.quantity)
   @lines.map(line => line.quantity - Int(shipped[line.number]))
 }
 
@@ -299,55 +294,64 @@ pub fn line_total(entries: [Entry], line: Int) -> Int {
   entries.sum(entry => if entry.line == line { entry.amount } else { 0 })
 }
 
+// ## Balances
+
+// Where one method's money is, at the order's clock.
+pub data Balance {
+  amount: Int,  // As it was last resized.
+  captured: Int,
+  refunded: Int,
+  available: Int,  // What a shipment could take.
+  released: Int,   // What expired, or was given up by a single capture.
+  lapsed: Int,     // The part of that which expired.
+}
+
+// Each method's balance. Like `open_quantities`, this doesn't make a pass for each one.
+pub fn Order.balances(self) -> List<Balance> {
+  claim result.size == @methods.size
+  claim every at, method in @methods {
+    result[at].available == spendable(self, method)
+      and 0 <= result[at].available <= amount_of(@resizes, method)
+  }
+
+  size = @methods.size + 1
+  captured = tally.by_key(@captures, size, entry => entry.method, entry => entry.amount)
+  refunded = tally.by_key(@refunds, size, entry => entry.method, entry => entry.amount)
+  @methods.map(method => {
+    @balance_of(method, Int(captured[method.number]), Int(refunded[method.number]))
+  })
+}
+
+fn Order.balance_of(self, method: Method, captured: Total, refunded: Total) -> Balance {
+  amount = method.amount_after(@resizes)
+
+  // A refund restores a gift card, but a hold's goes to its card.
+  unspent = amount - captured + if method.kind == :gift_card { refunded } else { 0 }
+  kept = if method.kind == :single_capture_hold and captured > 0 { 0 } else { unspent }
+  available = if method.has_expired(@now) { 0 } else { kept }
+  Balance {
+    amount,
+    captured,
+    refunded,
+    available,
+    released: unspent - available,
+    lapsed: kept - available,
+  }
+}
+
 // What a shipment could take from all of the methods now.
 pub fn Order.funds(self) -> Int {
   claim result == @methods.sum(method => spendable(self, method))
   claim 0 <= result <= max_methods * max_total
 
-  @available_amounts().sum()
-}
-
-// What it could take from each. Like `open_quantities`, this doesn't make a pass for each one.
-pub fn Order.available_amounts(self) -> List<Int> {
-  claim result == @methods.map(method => spendable(self, method))
-  claim every cents in result { 0 <= cents <= max_total }
-
-  size = @methods.size + 1
-  captured = audit.tally(@captures, size, entry => entry.method, entry => entry.amount)
-  refunded = audit.tally(@refunds, size, entry => entry.method, entry => entry.amount)
-  @methods.map(method => {
-    if method.has_expired(@now) { return 0 }
-    @balance_after(method, Int(captured[method.number]), Int(refunded[method.number]))
-  })
-}
-
-// What a shipment could take from this one.
-pub fn Order.available(self, method: Method) -> Int {
-  claim result == spendable(self, method)
-  claim if @methods.has(method) { 0 <= result <= amount_of(@resizes, method) }
-
-  if method.has_expired(@now) { 0 } else { @balance(method) }
-}
-
-// The same, if it hadn't expired.
-pub fn Order.balance(self, method: Method) -> Int {
-  number = method.number
-  @balance_after(method, method_total(@captures, number), method_total(@refunds, number))
-}
-
-// A refund restores a gift card, but a hold's goes to its card.
-fn Order.balance_after(self, method: Method, captured: Total, refunded: Total) -> Int {
-  amount = method.amount_after(@resizes)
-  match method.kind {
-    :hold => amount - captured
-    :single_capture_hold => if captured == 0 { amount } else { 0 }
-    :gift_card => amount - captured + refunded
-  }
+  @balances().sum(balance => balance.available)
 }
 
 pub fn Order.open_single_holds(self) -> Int {
-  available = @available_amounts()
-  @methods.count(method => method.kind == :single_capture_hold and available[method.number - 1] > 0)
+  balances = @balances()
+  @methods.count(method => {
+    method.kind == :single_capture_hold and balances[method.number - 1].available > 0
+  })
 }
 
 // ## Terms for claims

@@ -32,6 +32,6 @@ test "a refund can be spent again from a gift card, but doesn't revive a hold" {
     order_of([(60, 2)], [(:single_capture_hold, 10, 1), (:hold, 20, 2), (:gift_card, 30, none)])
   _ = send(edit order, [(1, 1)])
   _ = give_back(edit order, 1, 60)
-  expect order.methods.map(method => order.available(method)) == [0, 0, 30]
-  expect order.open_quantity(order.line(1)) == 1
+  expect order.balances().map(balance => balance.available) == [0, 0, 30]
+  expect order.open_quantities() == [1]
 }

@@ -6,7 +6,7 @@ import ./samples { day, order_of, send }
 // Returns what each method can then pay.
 fn change(edit order: Order, method: Int, amount: Amount) -> List<Int> {
   order.add_resize(resize(order, method, amount))
-  order.methods.map(each => order.available(each))
+  order.balances().map(balance => balance.available)
 }
 
 test "a hold goes down to just what it has paid, whatever was refunded, and can be raised again" {

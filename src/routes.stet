@@ -123,7 +123,7 @@ fn add_method(
 ) -> MethodView {
   method = refusals.checked_method(locked.order, kind, label, amount, lifetime)
   locked.add_method(edit tx, method)
-  views.of_method(locked.order, method)
+  views.of_method(locked.order, method.number)
 }
 
 data NewSize is Json { method: Int, amount: Amount }
@@ -138,7 +138,7 @@ fn resize_hold(developer: SignedIn<Text>, edit tx: Tx, id: Int, new: NewSize) ->
   }
 
   locked.add_resize(edit tx, resize)
-  views.of_method(locked.order, locked.order.method(resize.method))
+  views.of_method(locked.order, resize.method)
 }
 
 // ## Shipments

@@ -229,10 +229,10 @@ fn purses_of(order: Order) -> List<Purse> {
       }
   }
 
-  available = order.available_amounts()
+  balances = order.balances()
   var purses = List<Purse>()
   for at, method in order.methods {
-    purses.push(Purse { method: method.number, cents: available[at] })
+    purses.push(Purse { method: method.number, cents: balances[at].available })
   }
 
   purses

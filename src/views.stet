@@ -5,7 +5,7 @@ import server/row_ids { Id }
 import ./access { Orders }
 import ./coverage { Gap, Goods }
 import ./order {
-  Entry, Kind, Line, Method, Order, Shipment, line_total, max_total, method_total, sum_of,
+  Balance, Entry, Kind, Line, Method, Order, Shipment, line_total, max_total, method_total, sum_of,
 }
 import ./planning { Placed, Span }
 
@@ -34,14 +34,20 @@ pub fn of_order(order: Order) -> OrderView {
   claim never panics
   claim shows(result.needs_hold, order, coverage.needs_hold(order))
 
+  open = order.open_quantities()
+  balances = order.balances()
+  var lines = List<LineView>(), methods = List<MethodView>()
+  for at, line in order.lines { lines.push(of_line(order, line, open[at])) }
+  for at, method in order.methods { methods.push(of_balance(method, balances[at])) }
+
   OrderView {
     id: Id<Orders>(order.id),
     now: order.now,
     total: order.total(),
     captured: total(order.captures),
     refunded: total(order.refunds),
-    lines: order.lines.map(line => of_line(order, line)),
-    methods: order.methods.map(method => of_method(order, method)),
+    lines,
+    methods,
     needs_hold: of_gaps(order, coverage.needs_hold(order)),
   }
 }
@@ -67,13 +73,13 @@ pub data LineView {
 pub data Funding { shipment: Int, method: Int, amount: Int, at: Moment }
 pub data Repayment { refund: Int, method: Int, amount: Int, at: Moment }
 
-fn of_line(order: Order, line: Line) -> LineView {
+fn of_line(order: Order, line: Line, open_quantity: Int) -> LineView {
   LineView {
     line: line.number,
     sku: line.sku,
     unit_price: line.unit_price,
     quantity: line.quantity,
-    open_quantity: order.open_quantity(line),
+    open_quantity,
     captured: line_total(order.captures, line.number),
     refunded: line_total(order.refunds, line.number),
     funding: order.captures.filter(entry => entry.line == line.number).map(entry => {
@@ -139,37 +145,37 @@ pub data MethodView {
   available: Int,
   captured: Int,
   refunded: Int,
-  released: Int,  // What expired, or was given up by a single capture.
+  released: Int,
 }
 
 pub MethodView is Json { writes_null = true }
 pub MethodView is row_ids.Searchable { skip label }  // A method is never deleted.
 
-pub fn of_method(order: Order, method: Method) -> MethodView {
+pub fn of_method(order: Order, number: Int) -> MethodView {
+  proved require 1 <= number <= order.methods.size
   claim never panics
 
-  amount = method.amount_after(order.resizes)
-  available = order.available(method)
-  captured = method_total(order.captures, method.number)
-  refunded = method_total(order.refunds, method.number)
-  restored = if method.kind == :gift_card { refunded } else { 0 }
+  of_balance(order.method(number), order.balances()[number - 1])
+}
+
+fn of_balance(method: Method, balance: Balance) -> MethodView {
   MethodView {
     method: method.number,
     kind: method.kind,
     label: method.label,
-    amount,
+    amount: balance.amount,
     expires_at: method.expires_at,
-    status: if available > 0 {
+    status: if balance.available > 0 {
       :open
-    } else if order.balance(method) == 0 {
-      :spent
-    } else {
+    } else if balance.lapsed > 0 {
       :expired
+    } else {
+      :spent
     },
-    available,
-    captured,
-    refunded,
-    released: amount + restored - captured - available,
+    available: balance.available,
+    captured: balance.captured,
+    refunded: balance.refunded,
+    released: balance.released,
   }
 }
 
@@ -307,14 +313,11 @@ fn of_fresh_hold(order: Order, placed: Placed) -> FreshHold {
 
 // A plan has no refunds, so what's in an expired method is what it had when it expired.
 fn lapses_since(order: Order, began: Moment) -> List<Lapse> {
+  balances = order.balances()
   lapses = order.methods.filter_map(method => {
     at = try method.expires_at
-    amount = order.balance(method)
-    if began < at <= order.now and amount > 0 {
-      Lapse { method: method.number, at, amount }
-    } else {
-      none
-    }
+    amount = balances[method.number - 1].lapsed
+    if began < at and amount > 0 { Lapse { method: method.number, at, amount } } else { none }
   })
 
   lapses.sorted_by(lapse => (lapse.at, lapse.method))
