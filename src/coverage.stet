@@ -1,5 +1,5 @@
 // Which goods the money doesn't reach.
-import ./order { Order, Price, spendable, units_shipped, usable }
+import ./order { Line, Order, Price, max_total, spendable, units_shipped, usable }
 import ./purse { Cents }
 
 pub type Units = Int where 0 <= it <= 10_000
@@ -82,11 +82,19 @@ pub fn gaps(goods: [Goods], funds: Cents) -> List<Gap> {
   found
 }
 
+// That many units of each of the order's lines.
+pub inline fn goods_of(order: Order, quantity_of: fn(Line) -> Int) -> List<Goods> {
+  order.lines.map(line => {
+    Goods { line: line.number, unit_price: line.unit_price, quantity: quantity_of(line) }
+  })
+}
+
 // The open goods that the order's holds and gift cards no longer cover.
 pub fn needs_hold(order: Order) -> List<Gap> {
   claim never panics
   claim terminates
   claim lists_unfunded(result, open_goods(order), usable(order))
+  claim result.sum(gap => gap.amount) <= max_total
   claim cost_of(open_goods(order)) - listed_cost(result, open_goods(order)) <= usable(order)
   claim result.sum(gap => gap.amount) == max(
     order.lines.sum(
@@ -95,13 +103,6 @@ pub fn needs_hold(order: Order) -> List<Gap> {
     0,
   )
 
-  quantities = order.open_quantities()
-  var open = List<Goods>()
-  for at, line in order.lines {
-    invariant open == open_goods(order)[..at]
-
-    open.push(Goods { line: line.number, unit_price: line.unit_price, quantity: quantities[at] })
-  }
-
-  gaps(open, order.funds())
+  open = order.open_quantities()
+  gaps(goods_of(order, line => open[line.number - 1]), order.funds())
 }

@@ -8,7 +8,7 @@ import ./access
 import ./limits { max_methods }
 import ./order {
   Entry, Line, Lines, Mark, Method, Methods, Order, Resize, Resizes, Shipment, Shipped,
-  admits_refund, admits_resize, admits_shipment,
+  admits_refund, admits_resize, admits_shipment, max_total, sum_of,
 }
 import ./planning { Plan, Span }
 
@@ -84,6 +84,7 @@ pub fn Locked.add_method(edit self, edit tx: Tx, method: Method) {
 
 pub fn Locked.add_shipment(edit self, edit tx: Tx, shipment: Shipment) {
   proved require admits_shipment(@order, shipment)
+  claim sum_of(shipment.captures) <= max_total
 
   @order.add_shipment(shipment)
   _ = tx.insert_all(access.shipped(@developer).under_parent(@order.id), shipment.shipped)

@@ -129,6 +129,7 @@ pub fn Order.add_shipment(edit self, shipment: Shipment) {
   claim @shipped == old @shipped + shipment.shipped
   claim @captures == old @captures + shipment.captures
   claim @shipment_count() == (old self).shipment_count() + 1
+  claim sum_of(shipment.captures) <= max_total
 
   @shipped.extend(shipment.shipped)
   @captures.extend(shipment.captures)

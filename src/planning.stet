@@ -10,7 +10,7 @@ import ./order {
 import ./purse { Cents }
 import ./refusals
 import ./rules
-import ./shipping { Item, Items, are_open, cost_of, units_asked }
+import ./shipping { Item, Items, cost_of, units_asked, value_of }
 import ./views
 
 // ## What's asked
@@ -148,7 +148,7 @@ fn check_times_and_goods(order: Order, schedule: Schedule) -> List<Stop> {
       fail Refusal { position, cause: :other(other) }
     }
 
-    set_aside(edit open, order, planned.items) catch refusal {
+    shipping.set_aside(edit open, order, planned.items) catch refusal {
       fail Refusal { position, cause: :shipment(refusal) }
     }
 
@@ -165,33 +165,6 @@ fn time_of(now: Moment, schedule: Schedule, at: Int) -> Moment {
   seconds = schedule[at].after_seconds
   if at > 0 and seconds < schedule[at - 1].after_seconds { fail refusals.out_of_order() }
   if seconds == 0 { now } else { refusals.checked_time(now, seconds) }
-}
-
-// Takes the items out of `open`, which has the units of each line that no earlier shipment takes.
-fn set_aside(edit open: List<Int>, order: Order, items: Items) {
-  require open.size == order.lines.size
-  claim open.size == order.lines.size
-  claim if succeeds {
-    every line in order.lines {
-      0 <= open[line.number - 1] == (old open)[line.number - 1] - units_asked(items, line.number)
-    }
-  }
-
-  claim if succeeds {
-    value_of(open, order) == value_of(old open, order) - cost_of(order, items)
-  }
-
-  shipping.check_lines(order, items)
-  for at, line in order.lines {
-    invariant open.size == order.lines.size and open[at..] == (old open)[at..]
-    invariant every done in order.lines[..at] {
-      0 <= open[done.number - 1] == (old open)[done.number - 1] - units_asked(items, done.number)
-    }
-
-    quantity = shipping.quantity_of(items, line)
-    if quantity > open[at] { fail shipping.Refusal.not_open(line.number) }
-    open[at] -= quantity
-  }
 }
 
 // Takes the steps that a developer would by hand, and returns the fresh hold if one was needed.
@@ -295,10 +268,6 @@ spec fn total(stops: [Stop]) -> Int {
   claim result >= 0
 
   stops.sum(stop => stop.price)
-}
-
-spec fn value_of(open: [Int], order: Order) -> Int {
-  order.lines.sum(line => line.unit_price * (open.get(line.number - 1) else 0))
 }
 
 spec fn units_planned(shipments: [Planned], line: Int) -> Int {

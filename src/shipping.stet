@@ -33,6 +33,10 @@ pub spec fn cost_of(order: Order, items: [Item]) -> Int {
   order.lines.sum(line => line.unit_price * units_asked(items, line.number))
 }
 
+pub spec fn value_of(open: [Int], order: Order) -> Int {
+  order.lines.sum(line => line.unit_price * (open.get(line.number - 1) else 0))
+}
+
 spec fn is_affordable(order: Order, items: [Item]) -> Bool {
   cost_of(order, items) <= usable(order)
 }
@@ -148,7 +152,8 @@ pub fn ship(order: Order, items: [Item]) -> Shipment {
     every earlier in order.shipped { earlier.shipment < result.number }
   }
 
-  check_open(order, items)
+  var open = order.open_quantities()
+  set_aside(edit open, order, items)
   cost = price_of(order, items)
   if cost > order.funds() { fail Refusal.short(unfunded(order, items)) }
   purses = purses_of(order)
@@ -172,14 +177,10 @@ fn unfunded(order: Order, items: [Item]) -> List<Gap> {
   claim coverage.lists_unfunded(result, asked_goods(order, items), usable(order))
   claim result.sum(gap => gap.amount) == max(cost_of(order, items) - usable(order), 0)
 
-  goods = order.lines.map(line => {
-    Goods { line: line.number, unit_price: line.unit_price, quantity: quantity_of(items, line) }
-  })
-
-  coverage.gaps(goods, order.funds())
+  coverage.gaps(coverage.goods_of(order, line => quantity_of(items, line)), order.funds())
 }
 
-pub fn quantity_of(items: [Item], line: Line) -> Int {
+fn quantity_of(items: [Item], line: Line) -> Int {
   claim result == units_asked(items, line.number)
 
   items.sum(item => if item.line == line.number { item.quantity } else { 0 })
@@ -199,19 +200,33 @@ pub fn price_of(order: Order, items: [Item]) -> Int {
   cost
 }
 
-fn check_open(order: Order, items: [Item]) {
-  claim succeeds == are_open(order, items)
-
-  check_lines(order, items)
-  open = order.open_quantities()
-  for at, line in order.lines {
-    if quantity_of(items, line) > open[at] { fail Refusal.not_open(line.number) }
+// Takes the items out of `open`, which has the units of each line that no earlier shipment takes.
+pub fn set_aside(edit open: List<Int>, order: Order, items: [Item]) {
+  require open.size == order.lines.size
+  claim open.size == order.lines.size
+  claim if succeeds {
+    every line in order.lines {
+      0 <= open[line.number - 1] == (old open)[line.number - 1] - units_asked(items, line.number)
+    }
   }
-}
 
-pub fn check_lines(order: Order, items: [Item]) {
+  claim if succeeds {
+    value_of(open, order) == value_of(old open, order) - cost_of(order, items)
+  }
+
   for item in items {
     if not (1 <= item.line <= order.lines.size) { fail Refusal.no_such_line(item.line) }
+  }
+
+  for at, line in order.lines {
+    invariant open.size == order.lines.size and open[at..] == (old open)[at..]
+    invariant every done in order.lines[..at] {
+      0 <= open[done.number - 1] == (old open)[done.number - 1] - units_asked(items, done.number)
+    }
+
+    quantity = quantity_of(items, line)
+    if quantity > open[at] { fail Refusal.not_open(line.number) }
+    open[at] -= quantity
   }
 }
 

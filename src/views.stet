@@ -3,7 +3,7 @@ import format { Flat }
 import json { Json }
 import server/row_ids { Id }
 import ./access { Orders }
-import ./coverage { Gap, Goods }
+import ./coverage { Gap }
 import ./order {
   Balance, Entry, Kind, Line, Method, Order, Shipment, line_total, max_total, method_total, sum_of,
 }
@@ -296,9 +296,8 @@ fn time_of(shipment: Shipment) -> Moment {
 fn of_fresh_hold(order: Order, placed: Placed) -> FreshHold {
   hold = order.method(placed.method)
   shipment = order.shipment(placed.shipment)
-  goods = order.lines.map(line => {
-    quantity = shipment.shipped.first_where(row => row.line == line.number)?.quantity else 0
-    Goods { line: line.number, unit_price: line.unit_price, quantity }
+  goods = coverage.goods_of(order, line => {
+    shipment.shipped.first_where(row => row.line == line.number)?.quantity else 0
   })
 
   FreshHold {
