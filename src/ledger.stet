@@ -72,14 +72,14 @@ pub fn Locked.set_clock(edit self, edit tx: Tx, now: Moment) {
   proved require now >= @order.now
 
   @order.set_clock(now)
-  tx.must_change("update {access.orders(@developer)} set clock = {now} where id = {@order.id}")
+  @save_clock(edit tx)
 }
 
 pub fn Locked.add_method(edit self, edit tx: Tx, method: Method) {
   proved require method.number == @order.methods.size + 1 <= max_methods
 
   @order.add_method(method)
-  tx.insert(access.methods(@developer).under_parent(@order.id), method)
+  @save_methods(edit tx, [method])
 }
 
 pub fn Locked.add_shipment(edit self, edit tx: Tx, shipment: Shipment) {
@@ -87,8 +87,7 @@ pub fn Locked.add_shipment(edit self, edit tx: Tx, shipment: Shipment) {
   claim sum_of(shipment.captures) <= max_total
 
   @order.add_shipment(shipment)
-  _ = tx.insert_all(access.shipped(@developer).under_parent(@order.id), shipment.shipped)
-  _ = tx.insert_all(access.captures(@developer).under_parent(@order.id), shipment.captures)
+  @save_shipments(edit tx, shipment.shipped, shipment.captures)
 }
 
 pub fn Locked.add_refund(edit self, edit tx: Tx, entries: [Entry]) {
@@ -110,15 +109,27 @@ pub fn Locked.carry_out(edit self, edit tx: Tx, plan: Plan) -> Span {
   before = @order.mark()
   planning.Outcome { order, span } = take planning.play(@order, plan)
   @order = order
-  id = @order.id
-  _ = tx.insert_all(access.methods(@developer).under_parent(id), @order.methods[before.methods..])
-  _ = tx.insert_all(access.shipped(@developer).under_parent(id), @order.shipped[before.shipped..])
-  _ = tx.insert_all(
-    access.captures(@developer).under_parent(id),
-    @order.captures[before.captures..],
-  )
+  @save_methods(edit tx, @order.methods[before.methods..])
+  @save_shipments(edit tx, @order.shipped[before.shipped..], @order.captures[before.captures..])
 
   // This has to come last, since the database refuses a capture that's earlier than the clock.
-  tx.must_change("update {access.orders(@developer)} set clock = {@order.now} where id = {id}")
+  @save_clock(edit tx)
   span
+}
+
+// ## The statements that a plan shares with the steps that it's made of
+
+fn Locked.save_methods(self, edit tx: Tx, methods: [Method]) {
+  _ = tx.insert_all(access.methods(@developer).under_parent(@order.id), methods)
+}
+
+fn Locked.save_shipments(self, edit tx: Tx, shipped: [Shipped], captures: [Entry]) {
+  _ = tx.insert_all(access.shipped(@developer).under_parent(@order.id), shipped)
+  _ = tx.insert_all(access.captures(@developer).under_parent(@order.id), captures)
+}
+
+fn Locked.save_clock(self, edit tx: Tx) {
+  tx.must_change(
+    "update {access.orders(@developer)} set clock = {@order.now} where id = {@order.id}"
+  )
 }
