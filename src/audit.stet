@@ -12,7 +12,7 @@ pub fn passes(
   refunds: [Entry],
   resizes: [Resize],
 ) -> Bool {
-  claim result == rules.hold(lines, methods, shipped, captures, refunds, resizes)
+  claim result == rules.are_kept(lines, methods, shipped, captures, refunds, resizes)
 
   shipped.all(row => 1 <= row.line <= lines.size)
     and are_known(captures, lines, methods)

@@ -7,7 +7,8 @@ import ./rules
 import ./tally
 
 // With these ranges an order's total is under 2^53, so any client's JSON reader keeps it exact.
-pub const max_total = 100_000_000_000_000
+pub const max_total = max_lines * max_line_price
+pub const max_line_price = 100_000_000 * 10_000  // The most units, at the highest price.
 pub type Price = Int where 0 <= it <= 100_000_000
 pub type Quantity = Int where 1 <= it <= 10_000
 pub type Amount = Int where 1 <= it <= 100_000_000_000_000
@@ -73,7 +74,7 @@ pub type Order {
   pub readonly refunds: List<Entry> = [],
   pub readonly resizes: Resizes = [],
 }
-  claim rules.hold(@lines, @methods, @shipped, @captures, @refunds, @resizes)
+  claim rules.are_kept(@lines, @methods, @shipped, @captures, @refunds, @resizes)
 
   // These follow from the rules, and are why no sum of money overflows.
   claim sum_of(@refunds) <= sum_of(@captures) <= max_total
@@ -100,7 +101,7 @@ pub fn Order.restore(
   take resizes: Resizes,
 ) -> Order? {
   claim never panics
-  claim (result is not none) == rules.hold(lines, methods, shipped, captures, refunds, resizes)
+  claim (result is not none) == rules.are_kept(lines, methods, shipped, captures, refunds, resizes)
   claim if result is some(order) {
     (order.id, order.now, order.lines, order.methods) == (id, now, lines, methods)
       and (order.shipped, order.captures, order.refunds) == (shipped, captures, refunds)
@@ -212,7 +213,7 @@ pub fn Order.as_of(self, mark: Mark) -> Order? {
 
 // ## Reading an order
 
-pub fn Order.total(self) -> Int { @lines.sum(line => line.unit_price * line.quantity) }
+pub fn Order.full_price(self) -> Int { @lines.sum(line => line.unit_price * line.quantity) }
 
 pub fn Method.has_expired(self, now: Moment) -> Bool { @expires_at is some(end) and now >= end }
 
@@ -265,7 +266,7 @@ pub fn Order.open_value(self) -> Int {
   open = @open_quantities()
   var value = 0
   for at, line in @lines {
-    invariant 0 <= value <= at * 1_000_000_000_000
+    invariant 0 <= value <= at * max_line_price
 
     value += line.unit_price * open[at]
   }
@@ -376,7 +377,7 @@ pub spec fn admits_shipment(order: Order, shipment: Shipment) -> Bool {
     and (every entry in shipment.captures {
       entry.event == shipment.number and entry.at == order.now
     })
-    and rules.hold(
+    and rules.are_kept(
       order.lines,
       order.methods,
       order.shipped + shipment.shipped,
@@ -392,7 +393,7 @@ pub spec fn admits_refund(order: Order, entries: [Entry]) -> Bool {
     and (every entry in entries {
       entry.event == order.refund_count() + 1 and entry.at == order.now
     })
-    and rules.hold(
+    and rules.are_kept(
       order.lines,
       order.methods,
       order.shipped,
@@ -408,7 +409,7 @@ pub spec fn admits_resize(order: Order, resize: Resize) -> Bool {
     and resize.at == order.now
     and order.methods.get(resize.method - 1) is some(hold)
     and not is_closed(order, hold)
-    and rules.hold(
+    and rules.are_kept(
       order.lines,
       order.methods,
       order.shipped,

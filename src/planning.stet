@@ -124,7 +124,10 @@ pub fn play(start: Order, plan: Plan) -> Outcome {
 data Stop { at: Moment, items: Items, price: Cents }
 
 fn check_times_and_goods(order: Order, schedule: Schedule) -> List<Stop> {
-  claim if succeeds { result.size == schedule.size and total(result) <= max_total }
+  claim if succeeds {
+    result.size == schedule.size and price_of_stops(result) <= max_total
+  }
+
   claim if succeeds {
     every at, stop in result { is_stop_for(stop, schedule[at], order) }
   }
@@ -141,7 +144,7 @@ fn check_times_and_goods(order: Order, schedule: Schedule) -> List<Stop> {
       0 <= open[line.number - 1] <= line.quantity - units_shipped(order.shipped, line.number)
     }
 
-    invariant total(stops) + value_of(open, order) <= max_total
+    invariant price_of_stops(stops) + value_of(open, order) <= max_total
 
     position = at + 1
     time = time_of(order.now, schedule, at) catch other {
@@ -170,7 +173,7 @@ fn time_of(now: Moment, schedule: Schedule, at: Int) -> Moment {
 // Takes the steps that a developer would by hand, and returns the fresh hold if one was needed.
 fn ship_at(edit order: Order, stop: Stop, later: [Stop], terms: HoldTerms?) -> Placed? {
   proved require order.now <= stop.at and every next in later { stop.at <= next.at }
-  proved require stop.price == cost_of(order, stop.items) <= max_total - total(later)
+  proved require stop.price == cost_of(order, stop.items) <= max_total - price_of_stops(later)
   claim grew_from(order, old order) and order.refunds == (old order).refunds
   claim order.resizes == (old order).resizes
   claim order.now == stop.at
@@ -242,7 +245,7 @@ fn ship_at(edit order: Order, stop: Stop, later: [Stop], terms: HoldTerms?) -> P
 
 // Authorizations cost fees, so a hold also covers the later shipments that it lasts for.
 fn fresh_hold(order: Order, terms: HoldTerms, lacking: Amount, later: [Stop]) -> Method {
-  proved require lacking + total(later) <= max_total
+  proved require lacking + price_of_stops(later) <= max_total
   claim never panics
   claim if succeeds {
     result.number == order.methods.size + 1 <= max_methods
@@ -264,7 +267,7 @@ fn fresh_hold(order: Order, terms: HoldTerms, lacking: Amount, later: [Stop]) ->
 
 // ## Terms for claims
 
-spec fn total(stops: [Stop]) -> Int {
+spec fn price_of_stops(stops: [Stop]) -> Int {
   claim result >= 0
 
   stops.sum(stop => stop.price)

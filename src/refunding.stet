@@ -92,14 +92,15 @@ fn purses_of(order: Order, line: Int) -> List<Purse> {
 
   var purses = List<Purse>()
   for method in order.methods {
-    cents = total(order.captures, line, method.number) - total(order.refunds, line, method.number)
+    cents = total_between(order.captures, line, method.number)
+      - total_between(order.refunds, line, method.number)
     purses.push(Purse { method: method.number, cents })
   }
 
   purses
 }
 
-fn total(entries: [Entry], line: Int, method: Int) -> Int {
+fn total_between(entries: [Entry], line: Int, method: Int) -> Int {
   proved require sum_of(entries) <= max_total
   claim result == moved(entries, line, method)
 

@@ -1,11 +1,11 @@
 // What has to be true of an order's whole history, however many steps it has had.
 import ./limits { max_lines }
 import ./order {
-  Entry, Line, Method, Resize, Shipped, amount_of, max_total, moved, paid_by, paid_for, sum_of,
-  units_shipped,
+  Entry, Line, Method, Resize, Shipped, amount_of, max_line_price, max_total, moved, paid_by,
+  paid_for, sum_of, units_shipped,
 }
 
-pub spec fn hold(
+pub spec fn are_kept(
   lines: [Line],
   methods: [Method],
   shipped: [Shipped],
@@ -117,7 +117,7 @@ pub proof fn bound_the_totals(
   resizes: [Resize],
 ) {
   require lines.size <= max_lines and every at, line in lines { line.number == at + 1 }
-  require hold(lines, methods, shipped, captures, refunds, resizes)
+  require are_kept(lines, methods, shipped, captures, refunds, resizes)
   claim every method in 1..=methods.size { paid_by(refunds, method) <= paid_by(captures, method) }
   claim sum_of(refunds) <= sum_of(captures) <= max_total
 
@@ -144,11 +144,11 @@ pub proof fn bound_the_totals(
   sum_by_key(refunds, methods.size, entry => entry.method, entry => entry.amount)
   sum_by_key(captures, methods.size, entry => entry.method, entry => entry.amount)
   sum_by_key(captures, lines.size, entry => entry.line, entry => entry.amount)
-  prove every line in 1..=lines.size { paid_for(captures, line) <= 1_000_000_000_000 } by {
+  prove every line in 1..=lines.size { paid_for(captures, line) <= max_line_price } by {
     prove lines[line - 1].number == line
   }
 
-  sum_bounds(line_numbers, line => paid_for(captures, line), 0, 1_000_000_000_000)
+  sum_bounds(line_numbers, line => paid_for(captures, line), 0, max_line_price)
 }
 
 // A sum can be added up one key at a time.

@@ -3,8 +3,8 @@ import ./choice
 import ./coverage { Gap, Goods }
 import ./limits { max_lines }
 import ./order {
-  Entry, Line, Order, Quantity, Shipment, Shipped, admits_shipment, amount_of, max_total, paid_by,
-  paid_for, spendable, units_shipped, usable,
+  Entry, Line, Order, Quantity, Shipment, Shipped, admits_shipment, amount_of, max_line_price,
+  max_total, paid_by, paid_for, spendable, units_shipped, usable,
 }
 import ./purse { Bill, Purse, held_by }
 import ./rules
@@ -192,7 +192,7 @@ pub fn price_of(order: Order, items: [Item]) -> Int {
 
   var cost = 0
   for at, line in order.lines {
-    invariant cost <= at * 1_000_000_000_000
+    invariant cost <= at * max_line_price
 
     cost += line.unit_price * quantity_of(items, line)
   }

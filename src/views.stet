@@ -43,16 +43,16 @@ pub fn of_order(order: Order) -> OrderView {
   OrderView {
     id: Id<Orders>(order.id),
     now: order.now,
-    total: order.total(),
-    captured: total(order.captures),
-    refunded: total(order.refunds),
+    total: order.full_price(),
+    captured: total_moved(order.captures),
+    refunded: total_moved(order.refunds),
     lines,
     methods,
     needs_hold: of_gaps(order, coverage.needs_hold(order)),
   }
 }
 
-fn total(entries: [Entry]) -> Int {
+fn total_moved(entries: [Entry]) -> Int {
   proved require sum_of(entries) <= max_total
 
   entries.sum(entry => entry.amount)
@@ -219,7 +219,7 @@ fn trail_of(order: Order, shipment: Shipment, at: Moment) -> Trail {
   Trail {
     shipment: shipment.number,
     at,
-    amount: total(shipment.captures),
+    amount: total_moved(shipment.captures),
     captures,
     lines: shipment.shipped.map(row => {
       ShippedLine {
@@ -341,7 +341,7 @@ pub fn of_refund(entries: [Entry]) -> RefundView {
     refund: first.event,
     at: first.at,
     line: first.line,
-    amount: total(entries),
+    amount: total_moved(entries),
     returned: shares(entries),
   }
 }
