@@ -79,7 +79,7 @@ pub fn Locked.add_method(edit self, edit tx: Tx, method: Method) {
   proved require method.number == @order.methods.size + 1 <= max_methods
 
   @order.add_method(method)
-  @save_methods(edit tx, [method])
+  tx.insert(access.methods(@developer).under_parent(@order.id), method)
 }
 
 pub fn Locked.add_shipment(edit self, edit tx: Tx, shipment: Shipment) {
@@ -109,7 +109,13 @@ pub fn Locked.carry_out(edit self, edit tx: Tx, plan: Plan) -> Span {
   before = @order.mark()
   planning.Outcome { order, span } = take planning.play(@order, plan)
   @order = order
-  @save_methods(edit tx, @order.methods[before.methods..])
+
+  // `add_method` doesn't share this statement, since its `insert` goes with the commit, and so
+  // saves a round trip. A plan may have 100 holds, which this sends as one.
+  _ = tx.insert_all(
+    access.methods(@developer).under_parent(@order.id),
+    @order.methods[before.methods..],
+  )
   @save_shipments(edit tx, @order.shipped[before.shipped..], @order.captures[before.captures..])
 
   // This has to come last, since the database refuses a capture that's earlier than the clock.
@@ -118,10 +124,6 @@ pub fn Locked.carry_out(edit self, edit tx: Tx, plan: Plan) -> Span {
 }
 
 // ## The statements that a plan shares with the steps that it's made of
-
-fn Locked.save_methods(self, edit tx: Tx, methods: [Method]) {
-  _ = tx.insert_all(access.methods(@developer).under_parent(@order.id), methods)
-}
 
 fn Locked.save_shipments(self, edit tx: Tx, shipped: [Shipped], captures: [Entry]) {
   _ = tx.insert_all(access.shipped(@developer).under_parent(@order.id), shipped)
