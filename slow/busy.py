@@ -10,7 +10,8 @@ from collections import Counter
 from concurrent.futures import ThreadPoolExecutor
 
 sys.path.insert(0, str(pathlib.Path(__file__).resolve().parent.parent / "test"))
-from largest import LONG_PLAN, TOKEN, call, items, order_for_long_plan, send, two_copies
+from harness import add_developer, admin, call, items, running
+from workloads import LONG_PLAN, order_for_long_plan
 
 DAY = 86_400
 LARGEST_PLAN = {
@@ -23,31 +24,16 @@ SMALL_PLAN = {
 }
 
 
-class Developer:
-    def __init__(self):
-        self.token = call("/developers", {"name": "ann"})["token"]
-        self.slowest = 0
-
-    def call(self, path, body=None, expect=201, key=None):
-        response, text, seconds = send(path, body, key=key, token=self.token)
-        assert response.status == expect, (path, response.status, text[:300])
-        self.slowest = max(self.slowest, seconds)
-        return json.loads(text)
-
-    def new_order(self, price, quantity, lines=1):
-        sent = [{"sku": "mug", "unit_price": price, "quantity": quantity}] * lines
-        return f"/orders/{self.call('/orders', {'lines': sent})['id']}"
-
-    def order_for_small_plan(self):
-        order = self.new_order(1500, 2)
-        self.call(f"{order}/holds", {"card": "visa", "amount": 3000})
-        return order
+def order_for_small_plan(developer):
+    order = developer.new_order([(1500, 2)])
+    developer.call(f"{order}/holds", {"card": "visa", "amount": 3000})
+    return order
 
 
-def at_once(route, plan, orders, tokens):
+def at_once(route, plan, orders, senders):
     """Returns each reply, or none for one that was turned away. Nothing else may happen to one."""
     with ThreadPoolExecutor(len(orders)) as pool:
-        sent = list(pool.map(lambda order, token: send(f"{order}/{route}", plan, key=order, token=token), orders, tokens))
+        sent = list(pool.map(lambda order, sender: sender.send(f"{order}/{route}", plan, key=order), orders, senders))
     statuses = Counter(response.status for response, _, _ in sent)
     print(route, dict(statuses), f"in up to {max(seconds for _, _, seconds in sent):.1f} s")
     for response, text, _ in sent:
@@ -62,8 +48,8 @@ def fresh_holds(reply):
 
 def long_plans():
     orders = [order_for_long_plan() for _ in range(8)]
-    at_once("forecast", LONG_PLAN, orders, [TOKEN] * 8)
-    replies = at_once("plans", LONG_PLAN, orders, [TOKEN] * 8)
+    at_once("forecast", LONG_PLAN, orders, [admin] * 8)
+    replies = at_once("plans", LONG_PLAN, orders, [admin] * 8)
     assert sum(reply is not None for reply in replies) >= 2
     for order, reply in zip(orders, replies):
         if reply is None:
@@ -74,8 +60,8 @@ def long_plans():
 
 def largest_plans(senders):
     """Each sender has one plan."""
-    orders = [sender.new_order(99_991, 200, lines=100) for sender in senders]
-    replies = at_once("plans", LARGEST_PLAN, orders, [sender.token for sender in senders])
+    orders = [sender.new_order([(99_991, 200)] * 100) for sender in senders]
+    replies = at_once("plans", LARGEST_PLAN, orders, senders)
     assert sum(reply is not None for reply in replies) >= 2
     for sender, order, reply in zip(senders, orders, replies):
         if reply is None:
@@ -87,30 +73,31 @@ def largest_plans(senders):
 
 
 def beside_light_work(heavy_work):
-    developer = Developer()
+    developer = add_developer()
     with ThreadPoolExecutor(1) as pool:
         heavy = pool.submit(heavy_work)
         while not heavy.done():
-            order = developer.new_order(1, 1)
+            order = developer.new_order([(1, 1)])
             developer.call(f"{order}/holds", {"card": "visa", "amount": 1})
             developer.call(f"{order}/shipments", items([1]))
-            order = developer.order_for_small_plan()
+            order = order_for_small_plan(developer)
             assert developer.call(f"{order}/forecast", SMALL_PLAN, 200) == developer.call(f"{order}/plans", SMALL_PLAN)
-        print(f"another developer waited up to {developer.slowest:.1f} s")
+        slowest = max(developer.slowest.values())
+        print(f"another developer waited up to {slowest:.1f} s")
         heavy.result()
-    assert developer.slowest < 5
+    assert slowest < 5
 
 
 def small_plans():
-    developer = Developer()
-    orders = [developer.order_for_small_plan() for _ in range(24)]
-    for reply in at_once("plans", SMALL_PLAN, orders, [developer.token] * 24):
+    developer = add_developer()
+    orders = [order_for_small_plan(developer) for _ in range(24)]
+    for reply in at_once("plans", SMALL_PLAN, orders, [developer] * 24):
         assert reply is not None and fresh_holds(reply) == [(2, 1500)]
 
 
-with two_copies():  # Only the first is called.
+with running(copies=1):
     small_plans()
-    largest_plans([Developer() for _ in range(40)])
-    beside_light_work(lambda: largest_plans([Developer()] * 24))
-    beside_light_work(lambda: largest_plans([Developer() for _ in range(3)] * 8))
+    largest_plans([add_developer() for _ in range(40)])
+    beside_light_work(lambda: largest_plans([add_developer()] * 24))
+    beside_light_work(lambda: largest_plans([add_developer() for _ in range(3)] * 8))
     long_plans()

@@ -5,10 +5,8 @@ import subprocess
 import sys
 from contextlib import contextmanager
 
-from largest import (
-    LONG_PLAN, call, forecast_and_carry_out, items, largest_plans, longest_search, most_money, order_for_long_plan,
-    slowest, two_copies,
-)
+from harness import call, items, running
+from workloads import LONG_PLAN, forecast_and_carry_out, largest_plans, longest_search, most_money, order_for_long_plan
 
 
 @contextmanager
@@ -51,7 +49,6 @@ def every_route(servers, busy_loops):
         largest_plans()
 
 
-with two_copies() as servers:
+with running(copies=2) as servers:
     long_plan(servers, busy_loops=1)
     every_route(servers, busy_loops=7)
-    print("slowest replies, in seconds:", slowest)
