@@ -43,7 +43,8 @@ pub spec fn is_in_order(order: Order, purses: [Purse]) -> Bool {
     }
 }
 
-// Returns the purses in the order that they should be spent. They have to hold at least `cost`.
+// Returns the purses in the order that they should be spent. They're all of the order's usable
+// money, and have to hold at least `cost`.
 pub fn arrange(order: Order, purses: [Purse], cost: Int) -> List<Purse> {
   proved require can_pay(order, purses, cost)
   claim is_permutation(result, purses)
@@ -88,12 +89,13 @@ fn choose_single_holds(order: Order, by_expiry: [Purse], cost: Int) -> List<Int>
   proved require can_pay(order, by_expiry, cost)
   claim every number in result { order.methods.get(number - 1)?.kind == :single_capture_hold }
 
-  var candidates = List<Candidate>(), flexible = 0
+  var candidates = List<Candidate>(), flexible = 0, funds = 0
   for at, purse in by_expiry {
-    invariant 0 <= flexible <= at * max_total
+    invariant 0 <= flexible <= funds <= at * max_total
     invariant flexible + candidates.sum(each => each.cents)
       == by_expiry[..at].sum(each => each.cents)
 
+    funds += purse.cents
     if not is_single(order, purse) {
       flexible += purse.cents
     } else if purse.cents > 0 {
@@ -105,7 +107,7 @@ fn choose_single_holds(order: Order, by_expiry: [Purse], cost: Int) -> List<Int>
     }
   }
 
-  search = Search { flexible, spare: max(order.funds() - order.open_value(), 0) }
+  search = Search { flexible, spare: max(funds - order.open_value(), 0) }
   pick = search.best(candidates, cost) else panic("all of the purses together cover the cost")
   pick.methods
 }

@@ -155,8 +155,8 @@ pub fn ship(order: Order, items: [Item]) -> Shipment {
   var open = order.open_quantities()
   set_aside(edit open, order, items)
   cost = price_of(order, items)
-  if cost > order.funds() { fail Refusal.short(unfunded(order, items)) }
   purses = purses_of(order)
+  if cost > purses.sum(purse => purse.cents) { fail Refusal.short(unfunded(order, items)) }
   queue = choice.arrange(order, purses, cost)
   prove every method in 1..=order.methods.size {
     any each in queue { each.method == method }
